@@ -1,0 +1,115 @@
+// Positive fractions, and their best approximations by continued fractions.
+
+pub type Positive = Int where it >= 1
+
+// A ratio isn't kept in lowest terms, so `==` compares terms and not values.
+pub data Ratio { numerator: Positive, denominator: Positive }
+
+pub Ratio is Shown {
+  fn text(self) -> Text { "{@numerator}:{@denominator}" }
+}
+
+pub fn Ratio.new(numerator: Positive, denominator: Positive) -> Ratio {
+  Ratio { numerator, denominator }
+}
+
+pub fn Ratio.inverse(self) -> Ratio { Ratio(@denominator, @numerator) }
+
+pub fn Ratio.reduced(self) -> Ratio {
+  claim result.numerator * @denominator == @numerator * result.denominator
+
+  divisor = @numerator.gcd(@denominator)
+  Ratio(@numerator / divisor, @denominator / divisor)
+}
+
+pub fn Ratio.is_below(self, other: Ratio) -> Bool {
+  i128(@numerator) * other.denominator < i128(other.numerator) * @denominator
+}
+
+// Returns the smallest fraction above this one whose terms are within the limits.
+//
+// This expands the continued fraction. `low` and `high` are its latest convergents on each side,
+// and their gaps from it are the remainders of Euclid's algorithm. Where a limit cuts a quotient
+// short, the step ends at a semiconvergent.
+pub fn Ratio.next_above(self, max_numerator: Positive, max_denominator: Positive) -> Ratio? {
+  claim if result is some(next) {
+    next.numerator <= max_numerator and next.denominator <= max_denominator and @is_below(next)
+  }
+
+  // No fraction within the limits is skipped.
+  claim every n in 1..=max_numerator {
+    every d in 1..=max_denominator {
+      if @numerator * d < n * @denominator {
+        result is some(next) and next.numerator * d <= n * next.denominator
+      }
+    }
+  }
+
+  limit = Terms { top: max_numerator, bottom: max_denominator }
+  var low = Terms { top: 0, bottom: 1 }, low_gap: Int = @numerator
+  var high = Terms { top: 1, bottom: 0 }, high_gap: Int = @denominator
+  while high.top <= limit.top - low.top and high.bottom <= limit.bottom - low.bottom {
+    invariant low.is_within(limit) and high.is_within(limit) and are_neighbors(low, high)
+    invariant low_gap == @numerator * low.bottom - low.top * @denominator and low_gap >= 0
+    invariant high_gap == high.top * @denominator - @numerator * high.bottom and high_gap > 0
+
+    if low_gap >= high_gap {
+      quotient = min(low_gap / high_gap, low.room_for(high, limit))
+      low = low.plus(quotient, high)
+      low_gap -= quotient * high_gap
+    } else {
+      room = high.room_for(low, limit)
+      quotient = if low_gap == 0 { room } else { min((high_gap - 1) / low_gap, room) }
+      high = high.plus(quotient, low)
+      high_gap -= quotient * low_gap
+    }
+  }
+
+  prove every n in 1..=max_numerator {
+    every d in 1..=max_denominator {
+      if @numerator * d < n * @denominator { high.top * d <= n * high.bottom }
+    }
+  } by {
+    nothing_simpler_between(low, high, self, n, d)
+  }
+
+  if high.bottom == 0 { none } else { Ratio(high.top, high.bottom) }
+}
+
+// The terms of a convergent. The first two are 0/1 and 1/0, which aren't Ratios.
+type Terms { top: Int, bottom: Int }
+
+fn Terms.plus(self, times: Int, other: Terms) -> Terms {
+  Terms { top: @top + times * other.top, bottom: @bottom + times * other.bottom }
+}
+
+// Returns how many times `other` can be added before a term passes its limit.
+fn Terms.room_for(self, other: Terms, limit: Terms) -> Int {
+  if other.top == 0 { return (limit.bottom - @bottom) / other.bottom }
+  if other.bottom == 0 { return (limit.top - @top) / other.top }
+  min((limit.top - @top) / other.top, (limit.bottom - @bottom) / other.bottom)
+}
+
+spec fn Terms.is_within(self, limit: Terms) -> Bool {
+  0 <= @top <= limit.top and 0 <= @bottom <= limit.bottom
+}
+
+spec fn are_neighbors(low: Terms, high: Terms) -> Bool {
+  high.top * low.bottom - low.top * high.bottom == 1
+}
+
+// A fraction between two neighbors has terms at least as large as the sums of theirs.
+proof fn nothing_simpler_between(low: Terms, high: Terms, x: Ratio, n: Int, d: Int) {
+  require low.top >= 0, low.bottom >= 0, high.top >= 0, high.bottom >= 0, n >= 1, d >= 1
+  require are_neighbors(low, high), low.top * x.denominator <= x.numerator * low.bottom
+  claim if x.numerator * d < n * x.denominator and n * high.bottom < high.top * d {
+    n >= low.top + high.top and d >= low.bottom + high.bottom
+  }
+
+  spec above_low = n * low.bottom - low.top * d
+  spec below_high = high.top * d - n * high.bottom
+  prove low.bottom >= 1
+  prove if x.numerator * d < n * x.denominator { above_low >= 1 }
+  prove n == above_low * high.top + below_high * low.top
+  prove d == above_low * high.bottom + below_high * low.bottom
+}

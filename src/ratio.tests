@@ -1,0 +1,30 @@
+expect Ratio(1920, 1080).reduced() == Ratio(16, 9)
+expect Ratio(4, 3).is_below(Ratio(16, 9)) and not Ratio(8, 6).is_below(Ratio(4, 3))
+
+test "finds the well-known approximations of pi" {
+  pi = Ratio(3_141_592_653_589_793, 1_000_000_000_000_000)
+  expect pi.next_above(100, 100) == Ratio(22, 7)
+  expect pi.next_above(1000, 1000) == Ratio(355, 113)
+  expect pi.next_above(3, 1000) is none
+}
+
+test "the largest terms don't overflow" {
+  most = Int.max_value()
+  expect Ratio(1, 1).next_above(most, most) == Ratio(most, most - 1)
+  expect Ratio(most, 1).next_above(most, most) is none
+}
+
+type Small = Int where 1 <= it <= 40
+
+test "agrees with trying every fraction" (n: Small, d: Small, max_n: Small, max_d: Small) {
+  var best: Ratio? = none
+  for bottom in 1..=max_d {
+    for top in 1..=max_n {
+      if top * d <= n * bottom { continue }
+      if best is some(found) and found.numerator * bottom <= top * found.denominator { continue }
+      best = Ratio(top, bottom)
+    }
+  }
+
+  expect Ratio(n, d).next_above(max_n, max_d) == best
+}
