@@ -22,6 +22,10 @@ pub fn Ratio.reduced(self) -> Ratio {
   Ratio(@numerator / divisor, @denominator / divisor)
 }
 
+pub fn Ratio.floor(self) -> Int { @numerator / @denominator }
+
+pub fn Ratio.ceil(self) -> Int { @numerator.ceil_div(@denominator) }
+
 pub fn Ratio.is_below(self, other: Ratio) -> Bool {
   i128(@numerator) * other.denominator < i128(other.numerator) * @denominator
 }

@@ -1,0 +1,53 @@
+// Sizes and shapes, in stored pixels.
+import ./ratio { Ratio }
+
+// Video formats keep a frame's sides, and the terms of a pixel's shape, in at most 16 bits.
+pub const max_pixels = 65_535
+
+pub type Pixels = Int where 1 <= it <= max_pixels
+
+pub data Frame { width: Pixels, height: Pixels }
+
+pub Frame is Shown {
+  fn text(self) -> Text { "{@width}x{@height}" }
+}
+
+pub fn Frame.new(width: Pixels, height: Pixels) -> Frame { Frame { width, height } }
+
+pub const largest_frame = Frame(max_pixels, max_pixels)
+
+pub fn Frame.fits_in(self, other: Frame) -> Bool {
+  @width <= other.width and @height <= other.height
+}
+
+// Returns the largest frame that fits in both.
+pub fn Frame.overlap(self, other: Frame) -> Frame {
+  Frame(min(@width, other.width), min(@height, other.height))
+}
+
+pub fn Frame.transposed(self) -> Frame { Frame(@height, @width) }
+
+// The ratio of a pixel's width to its height, when it's displayed.
+pub type PixelShape = Ratio where it.numerator <= max_pixels and it.denominator <= max_pixels
+
+pub const square: PixelShape = Ratio(1, 1)
+
+pub fn Frame.displayed_shape(self, pixel: PixelShape) -> Ratio {
+  Ratio(@width * pixel.numerator, @height * pixel.denominator)
+}
+
+// A size whose sides needn't be whole numbers of pixels.
+pub data Extent { width: Ratio, height: Ratio }
+
+// Returns the largest size of exactly this shape that fits in the frame.
+pub fn Frame.inscribe(self, shape: Ratio) -> Extent {
+  if shape.is_below(Ratio(@width, @height)) {
+    Extent { width: Ratio(@height * shape.numerator, shape.denominator), height: Ratio(@height, 1) }
+  } else {
+    Extent { width: Ratio(@width, 1), height: Ratio(@width * shape.denominator, shape.numerator) }
+  }
+}
+
+expect Frame(720, 480).displayed_shape(Ratio(32, 27)).reduced() == Ratio(16, 9)
+expect Frame(1280, 720).inscribe(Ratio(4, 3)).width.reduced() == Ratio(960, 1)
+expect Frame(1280, 720).inscribe(Ratio(12, 5)).height.reduced() == Ratio(1600, 3)

@@ -1,0 +1,60 @@
+// The frames that a device would take near one target, and searches among them by shape.
+import ./device { Demands }
+import ./geometry { Extent, Frame, Pixels }
+import ./ratio { Ratio }
+
+pub type Percent = Int where 0 <= it <= 100
+
+// The lengths that one side may have, which are `first` to `last` times `step`. It may be empty.
+type Span { step: Pixels, first: Pixels, last: Int }
+  where 0 <= last, last * step <= geometry.max_pixels
+
+// The span reaches the multiples on both sides of the ideal, however little slack there is.
+fn Span.around(ideal: Ratio, step: Pixels, limit: Pixels, slack: Percent) -> Span {
+  steps = Ratio(ideal.numerator, ideal.denominator * step)
+  least = (steps.numerator * (100 - slack)).ceil_div(steps.denominator * 100)
+  Span { step, first: max(1, min(least, steps.floor())), last: min(steps.ceil(), limit / step) }
+}
+
+fn Span.up_to(self, length: Size) -> Span { Span { ..self, last: min(@last, length / @step) } }
+
+pub type Window { widths: Span, heights: Span }
+
+// Returns the frames that are near the ideal size, fit in the target and meet the demands.
+pub fn Window.around(ideal: Extent, target: Frame, demands: Demands, slack: Percent) -> Window {
+  limit = target.overlap(demands.max_frame)
+  Window {
+    widths: Span.around(ideal.width, demands.width_step, limit.width, slack),
+    heights: Span.around(ideal.height, demands.height_step, limit.height, slack),
+  }
+}
+
+pub fn Window.is_empty(self) -> Bool {
+  @widths.last < @widths.first or @heights.last < @heights.first
+}
+
+pub fn Window.no_wider_than(self, width: Size) -> Window {
+  Window { ..self, widths: @widths.up_to(width) }
+}
+
+pub fn Window.no_taller_than(self, height: Size) -> Window {
+  Window { ..self, heights: @heights.up_to(height) }
+}
+
+// Returns the largest frame of exactly this shape.
+pub fn Window.exact(self, shape: Ratio) -> Frame? { @largest(@in_steps(shape)) }
+
+// Measures a shape in steps of width and steps of height, so that any whole terms meet the demands.
+fn Window.in_steps(self, shape: Ratio) -> Ratio {
+  Ratio(shape.numerator * @heights.step, shape.denominator * @widths.step)
+}
+
+// The frames of one shape are the multiples of its lowest terms.
+fn Window.largest(self, shape_in_steps: Ratio) -> Frame? {
+  unit = shape_in_steps.reduced()
+  times = min(@widths.last / unit.numerator, @heights.last / unit.denominator)
+  columns = times * unit.numerator
+  rows = times * unit.denominator
+  if columns < @widths.first or rows < @heights.first { return none }
+  Frame(columns * @widths.step, rows * @heights.step)
+}

@@ -1,0 +1,26 @@
+fn window(shape: Ratio, target: Frame, step: Pixels, slack: Percent) -> Window {
+  demands = Demands { width_step: step, height_step: step }
+  Window.around(target.inscribe(shape), target, demands, slack)
+}
+
+const wide = Ratio(16, 9)
+const full_hd = Frame(1920, 1080)
+
+test "an exact frame is the largest one within the slack" {
+  expect window(wide, full_hd, step: 8, slack: 0).exact(wide) == full_hd
+  expect window(wide, full_hd, step: 16, slack: 6).exact(wide) is none
+  expect window(wide, full_hd, step: 16, slack: 7).exact(wide) == Frame(1792, 1008)
+  expect window(wide, full_hd, step: 16, slack: 100).exact(wide) == Frame(1792, 1008)
+}
+
+test "a window can be cut down" {
+  all = window(wide, full_hd, step: 16, slack: 100)
+  expect all.no_wider_than(1791).exact(wide) == Frame(1536, 864)
+  expect all.no_taller_than(720).exact(wide) == Frame(1280, 720)
+  expect all.no_taller_than(15).is_empty()
+}
+
+test "even with no slack, a window reaches the next multiple down" {
+  expect not window(wide, full_hd, step: 64, slack: 0).is_empty()
+  expect window(wide, full_hd, step: 2000, slack: 100).is_empty()
+}
