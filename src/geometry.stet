@@ -16,6 +16,8 @@ pub fn Frame.new(width: Pixels, height: Pixels) -> Frame { Frame { width, height
 
 pub const largest_frame = Frame(max_pixels, max_pixels)
 
+pub fn Frame.area(self) -> Int { @width * @height }
+
 pub fn Frame.fits_in(self, other: Frame) -> Bool {
   @width <= other.width and @height <= other.height
 }

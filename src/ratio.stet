@@ -30,6 +30,10 @@ pub fn Ratio.is_below(self, other: Ratio) -> Bool {
   i128(@numerator) * other.denominator < i128(other.numerator) * @denominator
 }
 
+pub fn Ratio.has_value_of(self, other: Ratio) -> Bool {
+  i128(@numerator) * other.denominator == i128(other.numerator) * @denominator
+}
+
 // Returns the smallest fraction above this one whose terms are within the limits.
 //
 // This expands the continued fraction. `low` and `high` are its latest convergents on each side,

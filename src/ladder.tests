@@ -1,0 +1,31 @@
+import ./device { Demands }
+
+const web = Device { name: "web", demands: Demands { width_step: 2, height_step: 2 } }
+const tv = Device { name: "tv", demands: Demands { width_step: 16, height_step: 16 } }
+const phone = Device { name: "phone", demands: Demands { max_frame: Frame(1280, 720) } }
+
+fn hd_request(frames: [Frame], devices: [Device]) -> Request {
+  Request {
+    source: Source { frame: Frame(1920, 1080) },
+    targets: frames.map(frame => Target { name: "{frame}", frame }),
+    devices,
+    policy: Policy { slack: 10 },
+  }
+}
+
+fn Rung.summary(self) -> List<Text> {
+  @offers.map(offer => "{offer.fit.frame} {offer.devices.map(device => device.name).join(" ")}")
+}
+
+test "a size lists every device that plays it, and the largest comes first" {
+  rungs = build(hd_request([Frame(1920, 1080), Frame(1280, 720)], [tv, web, phone]))
+  expect rungs[0].summary() == ["1920x1080 web", "1792x1008 tv web"]
+  expect rungs[0].unserved == [Unserved { device: phone, refusal: :no_frame }]
+  expect rungs[1].summary() == ["1280x720 tv web phone"]
+  expect is_complete(rungs, [tv, web, phone])
+}
+
+test "a ladder is incomplete if a device or a target has no size" {
+  expect not is_complete(build(hd_request([Frame(1920, 1080)], [web, phone])), [web, phone])
+  expect not is_complete(build(hd_request([Frame(1920, 1080), Frame(1280, 720)], [phone])), [phone])
+}
