@@ -1,0 +1,112 @@
+// Reads the values on the command line, and checks their ranges.
+import ./device { Demands, Device }
+import ./geometry { Frame, PixelShape, Pixels }
+import ./ladder { Target }
+import ./ratio { Ratio }
+
+pub data Mistake { message: Text }
+
+const in_range = "from 1 to {geometry.max_pixels}"
+
+fn mistake(what: Str, text: Str, advice: Str) -> Mistake {
+  Mistake { message: "{what} \"{text}\": {advice}" }
+}
+
+fn parse_pixels(text: Str) -> Pixels? { Pixels.of(try text.parse_digits(10)) }
+
+fn parse_frame(text: Str) -> Frame? {
+  (width, height) = text.cut('x')
+  Frame(try parse_pixels(width), try parse_pixels(try height))
+}
+
+pub fn source_frame(text: Str) -> Frame {
+  parse_frame(text) else fail mistake("source", text, "expected WIDTHxHEIGHT, each {in_range}")
+}
+
+// The result is in lowest terms, as a device would be sent it.
+pub fn pixel_shape(text: Str) -> PixelShape {
+  (width, height) = text.cut(':')
+  if parse_pixels(width) is some(w) and height is some(rest) and parse_pixels(rest) is some(h) {
+    return Ratio(w, h).reduced()
+  }
+
+  fail mistake("--pixel", text, "expected WIDTH:HEIGHT, each {in_range}")
+}
+
+// Reads a box, as in "1280x720", or a height with any width, as in "720p".
+pub fn target(text: Str) -> Target {
+  frame = if text.strip_suffix("p") is some(lines) {
+    parse_pixels(lines).map(height => Frame(geometry.max_pixels, height))
+  } else {
+    parse_frame(text)
+  }
+
+  advice = "expected a box such as 1280x720 or a height such as 720p, with numbers {in_range}"
+  Target { name: text, frame: frame else fail mistake("--target", text, advice) }
+}
+
+pub fn devices(texts: [Text]) -> List<Device> {
+  var all = List<Device>()
+  for text in texts {
+    next = parse_device(text) catch e { fail mistake("--device", text, e.message) }
+    if all.any(earlier => earlier.name == next.name) {
+      fail mistake("--device", text, "another device has that name")
+    }
+
+    all.push(next)
+  }
+
+  all
+}
+
+// Reads a name and its demands, as in "tv:mod=16x8,max=1920x1080,pixels=any".
+fn parse_device(text: Str) -> Device {
+  (name, settings) = text.cut(':')
+
+  // This also catches a forgotten colon, which would leave a device with no demands.
+  if name.is_blank() or name.has(',') or name.has('=') {
+    fail Mistake { message: "expected NAME or NAME:DEMANDS, with no comma or = in the name" }
+  }
+
+  Device { name, demands: if settings is some(list) { parse_demands(list) } else { Demands {} } }
+}
+
+table Key | advice: Str {
+  mod     | "mod is a number such as 16, or one for each side such as 16x8,"
+  max     | "max is WIDTHxHEIGHT, each"
+  pixels  | "pixels is square, any, or the largest term in a pixel's shape,"
+}
+
+fn parse_demands(text: Str) -> Demands {
+  var demands = Demands {}, seen = List<Key>()
+  for setting in text.split(',') {
+    (name, value) = setting.cut('=')
+    key = Key.from_name(name) else fail Mistake { message: "the demands are mod, max and pixels" }
+    if seen.has(key) { fail Mistake { message: "{name} is given twice" } }
+    seen.push(key)
+    demands = with_demand(demands, key, value)
+      else fail Mistake { message: "{key.advice} {in_range}" }
+  }
+
+  demands
+}
+
+fn with_demand(demands: Demands, key: Key, text: Str?) -> Demands? {
+  value = try text
+  match key {
+    :mod => {
+      steps = if parse_pixels(value) is some(n) { Frame(n, n) } else { try parse_frame(value) }
+      Demands { ..demands, width_step: steps.width, height_step: steps.height }
+    }
+    :max => Demands { ..demands, max_frame: try parse_frame(value) }
+    :pixels => Demands { ..demands, max_pixel_term: try parse_pixel_limit(value) }
+  }
+}
+
+fn parse_pixel_limit(text: Str) -> Pixels? {
+  match text {
+    "square" => 1
+    "any" => geometry.max_pixels
+    else => parse_pixels(text)
+  }
+}

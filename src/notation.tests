@@ -1,0 +1,39 @@
+expect source_frame("65535x1") == Frame(65_535, 1)
+expect pixel_shape("128:90") == Ratio(64, 45)
+expect target("1280x720") == Target { name: "1280x720", frame: Frame(1280, 720) }
+expect target("720p") == Target { name: "720p", frame: Frame(65_535, 720) }
+
+test "a number has to be plain digits, and in range" {
+  bad = each("", "0", "65536", "-2", "+2", "1.5", " 2", "99999999999999999999999")
+  expect source_frame("{bad}x10") fails Mistake { .. }
+  expect source_frame("10x{bad}") fails Mistake { .. }
+  expect pixel_shape("1:{bad}") fails Mistake { .. }
+  expect target("{bad}p") fails Mistake { .. }
+  expect devices(["tv:mod={bad}"]) fails Mistake { .. }
+  expect devices(["tv:pixels={bad}"]) fails Mistake { .. }
+}
+
+test "reads each of a device's demands" {
+  expect parse_device("web") == Device { name: "web", demands: Demands {} }
+  expect parse_device("tv:mod=16").demands == Demands { width_step: 16, height_step: 16 }
+  expect parse_device("tv:pixels=square").demands.max_pixel_term == 1
+  expect parse_device("tv:pixels=any").demands.max_pixel_term == 65_535
+  expect parse_device("tv:pixels=255,max=720x576,mod=16x8").demands
+    == Demands { width_step: 16, height_step: 8, max_frame: Frame(720, 576), max_pixel_term: 255 }
+}
+
+test "a device that's written wrongly is refused" {
+  bad = each("", ":mod=2", "mod=16", "tv,mod", "tv:", "tv:mod", "tv:mode=2", "tv:mod=2,mod=4")
+  expect devices([bad]) fails Mistake { .. }
+}
+
+expect devices(["tv", "tv:mod=2"]) fails Mistake {
+  message: `--device "tv:mod=2": another device has that name`,
+}
+
+test "no text makes a reader panic" (text: Text) {
+  _ = source_frame(text) catch _ { Frame(1, 1) }
+  _ = pixel_shape(text) catch _ { geometry.square }
+  _ = target(text) catch _ { target("1p") }
+  _ = devices([text, "tv:{text}", "box:mod={text}"]) catch _ { [] }
+}
