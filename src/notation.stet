@@ -68,6 +68,10 @@ fn parse_device(text: Str) -> Device {
     fail Mistake { message: "expected NAME or NAME:DEMANDS, with no comma or = in the name" }
   }
 
+  if name.chars.any(c => c.is_unsafe_to_print()) {
+    fail Mistake { message: "the name has a control character" }
+  }
+
   Device { name, demands: if settings is some(list) { parse_demands(list) } else { Demands {} } }
 }
 

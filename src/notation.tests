@@ -27,6 +27,8 @@ test "a device that's written wrongly is refused" {
   expect devices([bad]) fails Mistake { .. }
 }
 
+expect devices(["tv\nweb"]) fails Mistake { .. }
+
 expect devices(["tv", "tv:mod=2"]) fails Mistake {
   message: `--device "tv:mod=2": another device has that name`,
 }
