@@ -44,6 +44,34 @@ pub fn Window.no_taller_than(self, height: Size) -> Window {
 // Returns the largest frame of exactly this shape.
 pub fn Window.exact(self, shape: Ratio) -> Frame? { @largest(@in_steps(shape)) }
 
+pub type Side = wider | narrower
+
+// Returns the frame whose shape is nearest to this one, and strictly on that side of it. Of several
+// with the same shape, it's the largest.
+pub fn Window.nearest(self, shape: Ratio, side: Side) -> Frame? {
+  match side {
+    :wider => @next_wider(shape)
+    :narrower => @transposed().next_wider(shape.inverse()).map(frame => frame.transposed())
+  }
+}
+
+fn Window.transposed(self) -> Window { Window { widths: @heights, heights: @widths } }
+
+// Goes up through the shapes in order, and passes over those whose frames are all too small.
+fn Window.next_wider(self, shape: Ratio) -> Frame? {
+  if @is_empty() { return none }
+
+  // Without this test, a search that finds nothing would try billions of shapes.
+  var passed = @in_steps(shape)
+  if not passed.is_below(Ratio(@widths.last, @heights.first)) { return none }
+
+  loop {
+    passed = passed.next_above(@widths.last, @heights.last)
+      else panic("the window's widest frame is still ahead")
+    if @largest(passed) is some(frame) { return frame }
+  }
+}
+
 // Measures a shape in steps of width and steps of height, so that any whole terms meet the demands.
 fn Window.in_steps(self, shape: Ratio) -> Ratio {
   Ratio(shape.numerator * @heights.step, shape.denominator * @widths.step)

@@ -24,3 +24,35 @@ test "even with no slack, a window reaches the next multiple down" {
   expect not window(wide, full_hd, step: 64, slack: 0).is_empty()
   expect window(wide, full_hd, step: 2000, slack: 100).is_empty()
 }
+
+test "finds the nearest shape on each side" {
+  near = window(wide, full_hd, step: 16, slack: 5)
+  expect near.nearest(wide, :wider) == Frame(1856, 1040)
+  expect near.nearest(wide, :narrower) == Frame(1904, 1072)
+  expect window(wide, full_hd, step: 8, slack: 0).nearest(wide, :wider) is none
+}
+
+type Short = Int where 1 <= it <= 40
+type Step = Int where 1 <= it <= 5
+
+test "the nearest frame is the one that trying them all finds" (
+  shape: (Short, Short),
+  target: (Short, Short),
+  step: Step,
+  slack: Percent,
+  side: Side,
+) {
+  wanted = Ratio(shape.0, shape.1)
+  near = window(wanted, Frame(target.0, target.1), step, slack)
+  sign = if side is :wider { 1 } else { -1 }
+  var best: Frame? = none
+  for rows in near.heights.first..=near.heights.last {
+    for columns in near.widths.first..=near.widths.last {
+      if sign * (columns * shape.1 - rows * shape.0) <= 0 { continue }
+      if best is some(b) and sign * (columns * b.height - rows * b.width) > 0 { continue }
+      best = Frame(columns * step, rows * step)
+    }
+  }
+
+  expect near.nearest(wanted, side) == best
+}
