@@ -1,29 +1,84 @@
 // How a source is placed in a frame. Only this module makes a Fit, so its claims hold for every
 // size that's printed.
-import ./geometry { Frame, PixelShape }
+import ./geometry { Area, Frame, PixelShape, Pixels }
+import ./ratio { Ratio }
 import ./source { Source }
 
-pub type Compromise = exact
+// `rounding` is a frame so near the right shape that no whole pixel of correction would help.
+pub type Compromise = exact | rounding | padding
 
+// The source is scaled to the `picture` area of the frame, and the rest of the frame is bars.
 pub type Fit {
   pub readonly source: Source,
   pub readonly frame: Frame,
   pub readonly pixel: PixelShape,
+  pub readonly picture: Area,
   pub readonly compromise: Compromise,
 }
-  // An exact size is displayed in the source's shape.
-  claim if @compromise is :exact { has_shape_of(@source, @frame, @pixel) }
+  // An exact size is displayed in the source's shape, and has no bars.
+  claim if @compromise is :exact {
+    skew(@source.frame, @source.pixel, @frame, @pixel) == 0 and @picture.size == @frame
+  }
   // No picture is enlarged.
-  claim @frame.width <= @source.frame.width and @frame.height <= @source.frame.height
+  claim @picture.size.width <= @source.frame.width and @picture.size.height <= @source.frame.height
+  // The frame shows all of the picture.
+  claim @picture.right() <= @frame.width and @picture.bottom() <= @frame.height
+  // No picture is squashed or stretched by more than half a pixel.
+  claim is_within_half_a_pixel(@source.frame, @source.pixel, @picture.size, @pixel)
 
-pub spec fn has_shape_of(source: Source, frame: Frame, pixel: PixelShape) -> Bool {
-  (frame.width * pixel.numerator) * (source.frame.height * source.pixel.denominator)
-    == (frame.height * pixel.denominator) * (source.frame.width * source.pixel.numerator)
+// This is 0 if the two are displayed in the same shape, and positive if `to` looks wider.
+pub spec fn skew(from: Frame, from_pixel: PixelShape, to: Frame, to_pixel: PixelShape) -> Int {
+  (to.width * to_pixel.numerator) * (from.height * from_pixel.denominator)
+    - (to.height * to_pixel.denominator) * (from.width * from_pixel.numerator)
+}
+
+// Whether a change of at most half a pixel, to the width or the height of `to`, leaves no skew.
+pub spec fn is_within_half_a_pixel(
+  from: Frame,
+  from_pixel: PixelShape,
+  to: Frame,
+  to_pixel: PixelShape,
+) -> Bool {
+  skew_of_a_column = to_pixel.numerator * (from.height * from_pixel.denominator)
+  skew_of_a_row = to_pixel.denominator * (from.width * from_pixel.numerator)
+  error = 2 * skew(from, from_pixel, to, to_pixel)
+  -skew_of_a_column <= error <= skew_of_a_column or -skew_of_a_row <= error <= skew_of_a_row
 }
 
 pub fn Fit.exact(source: Source, frame: Frame, pixel: PixelShape) -> Fit {
   require frame.displayed_shape(pixel).has_value_of(source.displayed_shape())
   require frame.fits_in(source.frame)
 
-  Fit { source, frame, pixel, compromise: :exact }
+  Fit { source, frame, pixel, picture: Area { size: frame }, compromise: :exact }
+}
+
+// Scales the whole source until it touches two sides of the frame. Returns none if that would
+// enlarge it, or leave less than half a pixel of it.
+pub fn Fit.padded(source: Source, frame: Frame, pixel: PixelShape) -> Fit? {
+  size = try largest_inside(frame, pixel, source.displayed_shape())
+  if not size.fits_in(source.frame) { return none }
+  compromise: Compromise = if size == frame { :rounding } else { :padding }
+  Fit { source, frame, pixel, picture: frame.center(size), compromise }
+}
+
+// Returns the largest part of the frame that's displayed in this shape, to the nearest pixel.
+fn largest_inside(frame: Frame, pixel: PixelShape, shape: Ratio) -> Frame? {
+  if shape.is_below(frame.displayed_shape(pixel)) {
+    width = nearest_pixels(
+      i128(frame.height) * pixel.denominator * shape.numerator,
+      i128(pixel.numerator) * shape.denominator,
+    )
+    Frame(try width, frame.height)
+  } else {
+    height = nearest_pixels(
+      i128(frame.width) * pixel.numerator * shape.denominator,
+      i128(pixel.denominator) * shape.numerator,
+    )
+    Frame(frame.width, try height)
+  }
+}
+
+// A half rounds up, which keeps more of the picture.
+fn nearest_pixels(numerator: i128, denominator: i128) -> Pixels? {
+  Pixels.of(Int((2 * numerator + denominator) / (2 * denominator)))
 }

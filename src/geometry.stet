@@ -27,7 +27,25 @@ pub fn Frame.overlap(self, other: Frame) -> Frame {
   Frame(min(@width, other.width), min(@height, other.height))
 }
 
+pub fn Frame.shape(self) -> Ratio { Ratio(@width, @height) }
+
 pub fn Frame.transposed(self) -> Frame { Frame(@height, @width) }
+
+pub type Offset = Int where 0 <= it <= max_pixels
+
+// A rectangle, placed from the top left corner of a frame.
+pub data Area { left: Offset = 0, top: Offset = 0, size: Frame }
+
+pub fn Area.right(self) -> Int { @left + @size.width }
+
+pub fn Area.bottom(self) -> Int { @top + @size.height }
+
+// An odd spare pixel goes to the right, or to the bottom.
+pub fn Frame.center(self, size: Frame) -> Area {
+  require size.fits_in(self)
+
+  Area { left: (@width - size.width) / 2, top: (@height - size.height) / 2, size }
+}
 
 // The ratio of a pixel's width to its height, when it's displayed.
 pub type PixelShape = Ratio where it.numerator <= max_pixels and it.denominator <= max_pixels
@@ -43,7 +61,7 @@ pub data Extent { width: Ratio, height: Ratio }
 
 // Returns the largest size of exactly this shape that fits in the frame.
 pub fn Frame.inscribe(self, shape: Ratio) -> Extent {
-  if shape.is_below(Ratio(@width, @height)) {
+  if shape.is_below(@shape()) {
     Extent { width: Ratio(@height * shape.numerator, shape.denominator), height: Ratio(@height, 1) }
   } else {
     Extent { width: Ratio(@width, 1), height: Ratio(@width * shape.denominator, shape.numerator) }

@@ -9,7 +9,7 @@ fn hd_request(frames: [Frame], devices: [Device]) -> Request {
     source: Source { frame: Frame(1920, 1080) },
     targets: frames.map(frame => Target { name: "{frame}", frame }),
     devices,
-    policy: Policy { slack: 10 },
+    policy: Policy { slack: 10, methods: [] },
   }
 }
 

@@ -18,6 +18,7 @@ data Options {
   targets: OneOrMore,   // a box to fit in, such as 1280x720, or a height, such as 720p
   devices: OneOrMore,   // NAME, or with demands, NAME:mod=16x8,max=1920x1080,pixels=any
   slack: Percent = 5,   // how far below a target a size may be, for a better shape
+  allow: Text = "pad",  // the compromises to use, best first, or none
 }
 
 Options is cli.Cli {
@@ -26,6 +27,7 @@ Options is cli.Cli {
   targets as "-t --target SIZE"
   devices as "-d --device DEVICE"
   slack as "--slack PERCENT"
+  allow as "--allow LIST"
 }
 
 fn read_request(options: Options) -> Request {
@@ -39,7 +41,7 @@ fn read_request(options: Options) -> Request {
     },
     targets,
     devices: notation.devices(options.devices),
-    policy: Policy { slack: options.slack },
+    policy: Policy { slack: options.slack, methods: notation.methods(options.allow) },
   }
 }
 

@@ -7,10 +7,10 @@ test "prints each size with the devices that it serves" with scenarios {
   expected = """
     Source: 1920x1080 with 1:1 pixels, displayed as 16:9
 
-    target       size       pixel  compromise  devices
-    2160p,1080p  1920x1080  1:1    exact       web
-    2160p,1080p  1792x1008  1:1    exact       web,tv
-    1280x720     1280x720   1:1    exact       web,tv,phone
+    target       size       pixel  compromise  distortion  devices
+    2160p,1080p  1920x1080  1:1    exact       none        web
+    2160p,1080p  1792x1008  1:1    exact       none        web,tv
+    1280x720     1280x720   1:1    exact       none        web,tv,phone
 
     2160p,1080p doesn't serve phone: its limits allow no size near this target
 
@@ -22,12 +22,27 @@ test "prints each size with the devices that it serves" with scenarios {
   })
 }
 
+test "prints the bars, and the distortion that rounding leaves" with scenarios {
+  expected = """
+    Source: 1920x1080 with 1:1 pixels, displayed as 16:9
+
+    target   size     pixel  compromise                    distortion  devices
+    864x480  853x480  1:1    rounding                      0.040%      web
+    864x480  848x480  1:1    pad 1 top, 2 bottom (0.625%)  none        web,tv
+
+    """
+  with_tool(() => {
+    expect run_command("1920x1080 -t 864x480 -d web -d tv:mod=16 --slack 0 --allow pad")
+      == CommandResult { stdout: expected }
+  })
+}
+
 test "exits with 1 if a target has no size" with scenarios {
   expected = """
     Source: 720x480 with 32:27 pixels, displayed as 16:9
 
-    target  size     pixel  compromise  devices
-    480p    720x480  32:27  exact       dvd
+    target  size     pixel  compromise  distortion  devices
+    480p    720x480  32:27  exact       none        dvd
     8p      none
 
     8p doesn't serve dvd: its limits allow no size near this target

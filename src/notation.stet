@@ -3,6 +3,7 @@ import ./device { Demands, Device }
 import ./geometry { Frame, PixelShape, Pixels }
 import ./ladder { Target }
 import ./ratio { Ratio }
+import ./solver { Method }
 
 pub data Mistake { message: Text }
 
@@ -43,6 +44,19 @@ pub fn target(text: Str) -> Target {
 
   advice = "expected a box such as 1280x720 or a height such as 720p, with numbers {in_range}"
   Target { name: text, frame: frame else fail mistake("--target", text, advice) }
+}
+
+// Reads a list with commas, or "none".
+pub fn methods(text: Str) -> List<Method> {
+  var all = List<Method>()
+  if text == "none" { return all }
+
+  advice = "expected none, or some of {Method.all.map(method => "{method}").join(",")}"
+  for name in text.split(',') {
+    all.push_unique(Method.from_name(name) else fail mistake("--allow", text, advice))
+  }
+
+  all
 }
 
 pub fn devices(texts: [Text]) -> List<Device> {

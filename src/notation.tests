@@ -2,6 +2,8 @@ expect source_frame("65535x1") == Frame(65_535, 1)
 expect pixel_shape("128:90") == Ratio(64, 45)
 expect target("1280x720") == Target { name: "1280x720", frame: Frame(1280, 720) }
 expect target("720p") == Target { name: "720p", frame: Frame(65_535, 720) }
+expect methods("none") == [] and methods("pad,pad") == [:pad]
+expect methods("none,pad") fails Mistake { .. }
 
 test "a number has to be plain digits, and in range" {
   bad = each("", "0", "65536", "-2", "+2", "1.5", " 2", "99999999999999999999999")

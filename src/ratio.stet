@@ -34,6 +34,12 @@ pub fn Ratio.has_value_of(self, other: Ratio) -> Bool {
   i128(@numerator) * other.denominator == i128(other.numerator) * @denominator
 }
 
+// Returns the larger of the two divided by the smaller.
+pub fn Ratio.mismatch(self, other: Ratio) -> Ratio {
+  quotient = Ratio(@numerator * other.denominator, @denominator * other.numerator)
+  if @is_below(other) { quotient.inverse() } else { quotient }
+}
+
 // Returns the smallest fraction above this one whose terms are within the limits.
 //
 // This expands the continued fraction. `low` and `high` are its latest convergents on each side,

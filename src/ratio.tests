@@ -1,5 +1,7 @@
 expect Ratio(1920, 1080).reduced() == Ratio(16, 9)
 expect Ratio(4, 3).is_below(Ratio(16, 9)) and not Ratio(8, 6).is_below(Ratio(4, 3))
+expect Ratio(4, 3).mismatch(Ratio(16, 9)).reduced() == Ratio(4, 3)
+expect Ratio(16, 9).mismatch(Ratio(4, 3)).reduced() == Ratio(4, 3)
 
 test "finds the well-known approximations of pi" {
   pi = Ratio(3_141_592_653_589_793, 1_000_000_000_000_000)

@@ -4,22 +4,29 @@ import ./fit { Fit }
 import ./geometry { Frame, PixelShape }
 import ./ratio { Ratio }
 import ./source { Source }
-import ./window { Percent, Window }
+import ./window { Percent, Side, Window }
 
-// What the engineer will put up with.
-pub data Policy { slack: Percent }
+// A way to put the picture in a frame of the wrong shape.
+pub type Method = pad
+
+// What the engineer will put up with. Where methods tie, the earlier one is used.
+pub data Policy { slack: Percent, methods: List<Method> }
 
 pub table Refusal | reason: Str {
   no_frame        | "its limits allow no size near this target"
   no_fit          | "no size near this target fits with the compromises allowed"
 }
 
-// `lines` is the picture's ideal height in this kind of pixel.
-type Candidate { fit: Fit, lines: Ratio }
+type Candidate {
+  fit: Fit,
+  lines: Ratio,     // the picture's ideal height, in the pixels that the search started from
+  mismatch: Ratio,  // between the frame's shape and the ideal one, which measures any compromise
+}
 
 // Pixels that keep more lines come first, since the other kind may fall far short of the target.
 fn Candidate.beats(self, other: Candidate) -> Bool {
   if not @lines.has_value_of(other.lines) { return other.lines.is_below(@lines) }
+  if not @mismatch.has_value_of(other.mismatch) { return @mismatch.is_below(other.mismatch) }
   @fit.frame.area() > other.fit.frame.area()
 }
 
@@ -33,20 +40,62 @@ fn starting_pixels(source: Source, demands: Demands) -> List<PixelShape> {
 pub fn best_fit(source: Source, target: Frame, demands: Demands, policy: Policy) -> Fit {
   var best: Candidate? = none, refusal = Refusal.no_frame
   for pixel in starting_pixels(source, demands) {
-    ideal = target.overlap(source.frame).inscribe(source.stored_shape(pixel))
+    shape = source.stored_shape(pixel)
+    ideal = target.overlap(source.frame).inscribe(shape)
     window = Window.around(ideal, target, demands, policy.slack)
     if not window.is_empty() { refusal = :no_fit }
 
-    fit = exact_fit(source, window, pixel) else continue
-    candidate = Candidate { fit, lines: ideal.height }
-    if best is some(rival) and not candidate.beats(rival) { continue }
-    best = candidate
+    for fit in (Search { source, pixel, window }).fits(policy.methods) {
+      candidate = Candidate {
+        fit,
+        lines: ideal.height,
+        mismatch: fit.frame.shape().mismatch(shape),
+      }
+
+      if best is some(rival) and not candidate.beats(rival) { continue }
+      best = candidate
+    }
   }
 
   best?.fit else fail refusal
 }
 
-fn exact_fit(source: Source, window: Window, pixel: PixelShape) -> Fit? {
-  unenlarged = window.no_wider_than(source.frame.width).no_taller_than(source.frame.height)
-  Fit.exact(source, try unenlarged.exact(source.stored_shape(pixel)), pixel)
+// A search of one window, in one kind of pixel.
+type Search { source: Source, pixel: PixelShape, window: Window }
+
+// Returns the exact fit, or else each method's nearest fit on each side.
+fn Search.fits(self, methods: [Method]) -> List<Fit> {
+  shape = @source.stored_shape(@pixel)
+  if @within_source().exact(shape) is some(frame) { return [Fit.exact(@source, frame, @pixel)] }
+
+  var fits = List<Fit>()
+  for method in methods {
+    for side in Side.all {
+      frame = @unenlarged(method, side).nearest(shape, side) else continue
+      if @apply(method, frame) is some(fit) { fits.push(fit) }
+    }
+  }
+
+  fits
+}
+
+fn Search.within_source(self) -> Window {
+  @window.no_wider_than(@source.frame.width).no_taller_than(@source.frame.height)
+}
+
+// Leaves out the frames on this side in which the method would enlarge the picture.
+fn Search.unenlarged(self, method: Method, side: Side) -> Window {
+  full_size = @source.frame.inscribe(@source.stored_shape(@pixel))
+  match (method, side) {
+    // The frame's height sets the scale.
+    (:pad, :wider) => @window.no_taller_than(full_size.height.floor())
+    // Its width does.
+    (:pad, :narrower) => @window.no_wider_than(full_size.width.floor())
+  }
+}
+
+fn Search.apply(self, method: Method, frame: Frame) -> Fit? {
+  match method {
+    :pad => Fit.padded(@source, frame, @pixel)
+  }
 }

@@ -2,7 +2,7 @@ const hd = Source { frame: Frame(1920, 1080) }
 const dvd = Source { frame: Frame(720, 480), pixel: Ratio(32, 27) }
 const by_16 = Demands { width_step: 16, height_step: 16 }
 const any_pixel = Demands { max_pixel_term: geometry.max_pixels }
-const exact_only = Policy { slack: 5 }
+const exact_only = Policy { slack: 5, methods: [] }
 
 test "finds an exact size, or says why there's none" {
   expect best_fit(hd, Frame(1280, 720), by_16, exact_only).frame == Frame(1280, 720)
@@ -20,4 +20,16 @@ test "the source's own pixels are used where they keep more lines" {
   expect best_fit(dvd, Frame(854, 480), Demands {}, exact_only).frame == Frame(720, 405)
   expect best_fit(dvd, Frame(854, 480), any_pixel, exact_only).frame == Frame(720, 480)
   expect best_fit(dvd, Frame(640, 360), any_pixel, exact_only).frame == Frame(640, 360)
+}
+
+test "padding uses the nearest shape within the slack" {
+  expect best_fit(hd, Frame(1920, 1080), by_16, Policy { slack: 5, methods: [:pad] }).frame
+    == Frame(1904, 1072)
+  expect best_fit(hd, Frame(1920, 1088), by_16, Policy { slack: 0, methods: [:pad] }).frame
+    == Frame(1920, 1088)
+}
+
+test "an exact size within the slack beats a larger padded one" {
+  expect best_fit(hd, Frame(1920, 1080), by_16, Policy { slack: 7, methods: [:pad] }).frame
+    == Frame(1792, 1008)
 }
