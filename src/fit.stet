@@ -5,26 +5,39 @@ import ./ratio { Ratio }
 import ./source { Source }
 
 // `rounding` is a frame so near the right shape that no whole pixel of correction would help.
-pub type Compromise = exact | rounding | padding
+pub type Compromise = exact | rounding | crop | padding
 
-// The source is scaled to the `picture` area of the frame, and the rest of the frame is bars.
+// The `kept` area of the source is scaled to the `picture` area of the frame. The rest of the frame
+// is bars.
 pub type Fit {
   pub readonly source: Source,
   pub readonly frame: Frame,
   pub readonly pixel: PixelShape,
+  pub readonly kept: Area,
   pub readonly picture: Area,
   pub readonly compromise: Compromise,
 }
-  // An exact size is displayed in the source's shape, and has no bars.
+  // An exact size is displayed in the source's shape, with no crop and no bars.
   claim if @compromise is :exact {
-    skew(@source.frame, @source.pixel, @frame, @pixel) == 0 and @picture.size == @frame
+    skew(@source.frame, @source.pixel, @frame, @pixel) == 0
+      and @kept.size == @source.frame
+      and @picture.size == @frame
   }
   // No picture is enlarged.
-  claim @picture.size.width <= @source.frame.width and @picture.size.height <= @source.frame.height
-  // The frame shows all of the picture.
-  claim @picture.right() <= @frame.width and @picture.bottom() <= @frame.height
+  claim @picture.size.width <= @kept.size.width and @picture.size.height <= @kept.size.height
+  // No crop cuts into the protected area.
+  claim covers(@kept, @source.protected)
+  // What's kept is in the source, and the frame shows all of it.
+  claim covers(Area { size: @source.frame }, @kept) and covers(Area { size: @frame }, @picture)
   // No picture is squashed or stretched by more than half a pixel.
-  claim is_within_half_a_pixel(@source.frame, @source.pixel, @picture.size, @pixel)
+  claim is_within_half_a_pixel(@kept.size, @source.pixel, @picture.size, @pixel)
+
+pub spec fn covers(outer: Area, inner: Area) -> Bool {
+  outer.left <= inner.left
+    and outer.top <= inner.top
+    and inner.left + inner.size.width <= outer.left + outer.size.width
+    and inner.top + inner.size.height <= outer.top + outer.size.height
+}
 
 // This is 0 if the two are displayed in the same shape, and positive if `to` looks wider.
 pub spec fn skew(from: Frame, from_pixel: PixelShape, to: Frame, to_pixel: PixelShape) -> Int {
@@ -49,7 +62,8 @@ pub fn Fit.exact(source: Source, frame: Frame, pixel: PixelShape) -> Fit {
   require frame.displayed_shape(pixel).has_value_of(source.displayed_shape())
   require frame.fits_in(source.frame)
 
-  Fit { source, frame, pixel, picture: Area { size: frame }, compromise: :exact }
+  kept = Area { size: source.frame }
+  Fit { source, frame, pixel, kept, picture: Area { size: frame }, compromise: :exact }
 }
 
 // Scales the whole source until it touches two sides of the frame. Returns none if that would
@@ -58,7 +72,27 @@ pub fn Fit.padded(source: Source, frame: Frame, pixel: PixelShape) -> Fit? {
   size = try largest_inside(frame, pixel, source.displayed_shape())
   if not size.fits_in(source.frame) { return none }
   compromise: Compromise = if size == frame { :rounding } else { :padding }
-  Fit { source, frame, pixel, picture: frame.center(size), compromise }
+  kept = Area { size: source.frame }
+  Fit { source, frame, pixel, kept, picture: frame.center(size), compromise }
+}
+
+// Cuts the source to the frame's shape, and fills the frame. Returns none if that would enlarge it,
+// or cut into its protected area.
+pub fn Fit.cropped(source: Source, frame: Frame, pixel: PixelShape) -> Fit? {
+  if not can_fill(source, frame, pixel) { return none }
+  size = try largest_inside(source.frame, source.pixel, frame.displayed_shape(pixel))
+  compromise: Compromise = if size == source.frame { :rounding } else { :crop }
+  kept = try source.keep(size)
+  Fit { source, frame, pixel, kept, picture: Area { size: frame }, compromise }
+}
+
+// Whether the source, scaled until it covers the frame, has a pixel for each of the frame's.
+fn can_fill(source: Source, frame: Frame, pixel: PixelShape) -> Bool {
+  widest = Ratio(source.frame.width * source.pixel.numerator, source.pixel.denominator)
+  tallest = Ratio(source.frame.height * source.pixel.denominator, source.pixel.numerator)
+  frame.fits_in(source.frame)
+    and not widest.is_below(Ratio(frame.width * pixel.numerator, pixel.denominator))
+    and not tallest.is_below(Ratio(frame.height * pixel.denominator, pixel.numerator))
 }
 
 // Returns the largest part of the frame that's displayed in this shape, to the nearest pixel.

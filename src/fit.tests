@@ -1,4 +1,4 @@
-const hd = Source { frame: Frame(1920, 1080) }
+const hd = Source(Frame(1920, 1080))
 
 fn padded(source: Source, frame: Frame) -> Fit? { Fit.padded(source, frame, geometry.square) }
 
@@ -14,5 +14,33 @@ test "a frame that needs less than half a pixel of bar gets none, and isn't exac
 
 test "padding neither enlarges a picture nor loses it" {
   expect padded(hd, Frame(1936, 1088)) is none
-  expect padded(Source { frame: Frame(1000, 1) }, Frame(16, 16)) is none
+  expect padded(Source(Frame(1000, 1)), Frame(16, 16)) is none
+}
+
+fn kept(protected: Area, frame: Frame) -> Area? {
+  Fit.cropped(Source { ..hd, protected }, frame, geometry.square)?.kept
+}
+
+test "a crop is centered, unless the protected area pushes it aside" {
+  size = Frame(1440, 1080)
+  small = Frame(100, 100)
+  expect kept(Area { left: 900, size: small }, Frame(640, 480)) == Area { left: 240, size }
+  expect kept(Area { left: 10, size: small }, Frame(640, 480)) == Area { left: 10, size }
+  expect kept(Area { left: 1820, size: small }, Frame(640, 480)) == Area { left: 480, size }
+
+  subtitles = Area { top: 980, size: small }
+  expect kept(subtitles, Frame(1920, 1072)) == Area { top: 8, size: Frame(1920, 1072) }
+}
+
+test "a crop may touch the protected area, but not enter it" {
+  expect kept(Area { size: Frame(1440, 1080) }, Frame(640, 480)) is not none
+  expect kept(Area { size: Frame(1441, 1080) }, Frame(640, 480)) is none
+}
+
+test "a crop doesn't enlarge what's left" {
+  expect kept(Area { size: Frame(1, 1) }, Frame(1920, 1088)) is none
+
+  // In square pixels, this would stretch 640 of the source's columns over 720.
+  dvd = Source { ..Source(Frame(720, 480), Ratio(32, 27)), protected: Area { size: Frame(1, 1) } }
+  expect Fit.cropped(dvd, Frame(720, 456), geometry.square) is none
 }

@@ -40,6 +40,8 @@ pub fn Area.right(self) -> Int { @left + @size.width }
 
 pub fn Area.bottom(self) -> Int { @top + @size.height }
 
+pub fn Frame.holds(self, area: Area) -> Bool { area.right() <= @width and area.bottom() <= @height }
+
 // An odd spare pixel goes to the right, or to the bottom.
 pub fn Frame.center(self, size: Frame) -> Area {
   require size.fits_in(self)

@@ -6,7 +6,7 @@ const phone = Device { name: "phone", demands: Demands { max_frame: Frame(1280, 
 
 fn hd_request(frames: [Frame], devices: [Device]) -> Request {
   Request {
-    source: Source { frame: Frame(1920, 1080) },
+    source: Source(Frame(1920, 1080)),
     targets: frames.map(frame => Target { name: "{frame}", frame }),
     devices,
     policy: Policy { slack: 10, methods: [] },

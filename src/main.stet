@@ -15,19 +15,27 @@ type OneOrMore = List<Text> where it.size > 0, "is needed at least once"
 data Options {
   source: Text,
   pixel: Text = "1:1",  // the shape of the source's pixels
-  targets: OneOrMore,   // a box to fit in, such as 1280x720, or a height, such as 720p
-  devices: OneOrMore,   // NAME, or with demands, NAME:mod=16x8,max=1920x1080,pixels=any
-  slack: Percent = 5,   // how far below a target a size may be, for a better shape
-  allow: Text = "pad",  // the compromises to use, best first, or none
+  protect: Text?,  // the area that no crop may cut, as WxH or WxH+LEFT+TOP (all of it by default)
+  targets: OneOrMore,  // a box to fit in, such as 1280x720, or a height, such as 720p
+  devices: OneOrMore,  // NAME, or with demands, NAME:mod=16x8,max=1920x1080,pixels=any
+  slack: Percent = 5,  // how far below a target a size may be, for a better shape
+  allow: Text = "crop,pad",  // the compromises to use, best first, or none
 }
 
 Options is cli.Cli {
   source as "WIDTHxHEIGHT"
   pixel as "--pixel W:H"
+  protect as "--protect AREA"
   targets as "-t --target SIZE"
   devices as "-d --device DEVICE"
   slack as "--slack PERCENT"
   allow as "--allow LIST"
+}
+
+fn read_source(options: Options) -> Source {
+  whole = Source(notation.source_frame(options.source), notation.pixel_shape(options.pixel))
+  area = options.protect else return whole
+  Source { ..whole, protected: notation.protected_area(area, whole.frame) }
 }
 
 fn read_request(options: Options) -> Request {
@@ -35,10 +43,7 @@ fn read_request(options: Options) -> Request {
   for text in options.targets { targets.push(notation.target(text)) }
 
   Request {
-    source: Source {
-      frame: notation.source_frame(options.source),
-      pixel: notation.pixel_shape(options.pixel),
-    },
+    source: read_source(options),
     targets,
     devices: notation.devices(options.devices),
     policy: Policy { slack: options.slack, methods: notation.methods(options.allow) },

@@ -37,6 +37,20 @@ test "prints the bars, and the distortion that rounding leaves" with scenarios {
   })
 }
 
+test "prints a crop that keeps clear of the protected area" with scenarios {
+  expected = """
+    Source: 1920x1080 with 1:1 pixels, displayed as 16:9
+
+    target  size       pixel  compromise                     distortion  devices
+    1080p   1904x1072  1:1    crop 0 left, 2 right (0.105%)  0.011%      tv
+
+    """
+  with_tool(() => {
+    expect run_command("1920x1080 --protect 1900x1080+0+0 -t 1080p -d tv:mod=16")
+      == CommandResult { stdout: expected }
+  })
+}
+
 test "exits with 1 if a target has no size" with scenarios {
   expected = """
     Source: 720x480 with 32:27 pixels, displayed as 16:9

@@ -1,6 +1,6 @@
 // Reads the values on the command line, and checks their ranges.
 import ./device { Demands, Device }
-import ./geometry { Frame, PixelShape, Pixels }
+import ./geometry { Area, Frame, Offset, PixelShape, Pixels }
 import ./ladder { Target }
 import ./ratio { Ratio }
 import ./solver { Method }
@@ -33,6 +33,27 @@ pub fn pixel_shape(text: Str) -> PixelShape {
 
   fail mistake("--pixel", text, "expected WIDTH:HEIGHT, each {in_range}")
 }
+
+// Reads "WIDTHxHEIGHT+LEFT+TOP", or just the size of an area in the center of the source.
+pub fn protected_area(text: Str, source: Frame) -> Area {
+  malformed = mistake("--protect", text, "expected WIDTHxHEIGHT or WIDTHxHEIGHT+LEFT+TOP")
+  outside = mistake("--protect", text, "it isn't inside the {source} source")
+  (dimensions, place) = text.cut('+')
+  size = parse_frame(dimensions) else fail malformed
+  if not size.fits_in(source) { fail outside }
+
+  offsets = place else return source.center(size)
+  area = parse_place(offsets, size) else fail malformed
+  if not source.holds(area) { fail outside }
+  area
+}
+
+fn parse_place(text: Str, size: Frame) -> Area? {
+  (left, top) = text.cut('+')
+  Area { left: try parse_offset(left), top: try parse_offset(try top), size }
+}
+
+fn parse_offset(text: Str) -> Offset? { Offset.of(try text.parse_digits(10)) }
 
 // Reads a box, as in "1280x720", or a height with any width, as in "720p".
 pub fn target(text: Str) -> Target {

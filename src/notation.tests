@@ -15,6 +15,15 @@ test "a number has to be plain digits, and in range" {
   expect devices(["tv:pixels={bad}"]) fails Mistake { .. }
 }
 
+test "a protected area is centered or placed, and has to be inside the source" {
+  source = Frame(1920, 1080)
+  expect protected_area("1900x1000", source) == Area { left: 10, top: 40, size: Frame(1900, 1000) }
+  expect protected_area("1900x1000+20+0", source) == Area { left: 20, size: Frame(1900, 1000) }
+
+  bad = each("1921x10", "1900x1000+21+0", "1900x1000+0+81", "9x9+1", "9x9+", "9x9+1+1+1", "0x0")
+  expect protected_area(bad, source) fails Mistake { .. }
+}
+
 test "reads each of a device's demands" {
   expect parse_device("web") == Device { name: "web", demands: Demands {} }
   expect parse_device("tv:mod=16").demands == Demands { width_step: 16, height_step: 16 }
@@ -38,6 +47,7 @@ expect devices(["tv", "tv:mod=2"]) fails Mistake {
 test "no text makes a reader panic" (text: Text) {
   _ = source_frame(text) catch _ { Frame(1, 1) }
   _ = pixel_shape(text) catch _ { geometry.square }
+  _ = protected_area("9x9+{text}", Frame(20, 20)) catch _ { Area { size: Frame(1, 1) } }
   _ = target(text) catch _ { target("1p") }
   _ = devices([text, "tv:{text}", "box:mod={text}"]) catch _ { [] }
 }

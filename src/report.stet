@@ -55,6 +55,7 @@ fn compromise(fit: Fit) -> Text {
   match fit.compromise {
     :exact => "exact"
     :rounding => "rounding"
+    :crop => "crop {margins(fit.source.frame, fit.kept)}"
     :padding => "pad {margins(fit.frame, fit.picture)}"
   }
 }
@@ -72,7 +73,7 @@ fn margins(frame: Frame, area: Area) -> Text {
 // Says how far the picture is still squashed or stretched, after the compromise.
 fn distortion(fit: Fit) -> Text {
   shown = fit.picture.size.displayed_shape(fit.pixel)
-  original = fit.source.displayed_shape()
+  original = fit.kept.size.displayed_shape(fit.source.pixel)
   if shown.has_value_of(original) { "none" } else { percent_apart(shown, original) }
 }
 

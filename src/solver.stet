@@ -7,7 +7,7 @@ import ./source { Source }
 import ./window { Percent, Side, Window }
 
 // A way to put the picture in a frame of the wrong shape.
-pub type Method = pad
+pub type Method = crop | pad
 
 // What the engineer will put up with. Where methods tie, the earlier one is used.
 pub data Policy { slack: Percent, methods: List<Method> }
@@ -88,14 +88,15 @@ fn Search.unenlarged(self, method: Method, side: Side) -> Window {
   full_size = @source.frame.inscribe(@source.stored_shape(@pixel))
   match (method, side) {
     // The frame's height sets the scale.
-    (:pad, :wider) => @window.no_taller_than(full_size.height.floor())
+    (:pad, :wider) | (:crop, :narrower) => @window.no_taller_than(full_size.height.floor())
     // Its width does.
-    (:pad, :narrower) => @window.no_wider_than(full_size.width.floor())
+    (:pad, :narrower) | (:crop, :wider) => @window.no_wider_than(full_size.width.floor())
   }
 }
 
 fn Search.apply(self, method: Method, frame: Frame) -> Fit? {
   match method {
+    :crop => Fit.cropped(@source, frame, @pixel)
     :pad => Fit.padded(@source, frame, @pixel)
   }
 }

@@ -1,5 +1,7 @@
-const hd = Source { frame: Frame(1920, 1080) }
-const dvd = Source { frame: Frame(720, 480), pixel: Ratio(32, 27) }
+import ./geometry { Area }
+
+const hd = Source(Frame(1920, 1080))
+const dvd = Source(Frame(720, 480), Ratio(32, 27))
 const by_16 = Demands { width_step: 16, height_step: 16 }
 const any_pixel = Demands { max_pixel_term: geometry.max_pixels }
 const exact_only = Policy { slack: 5, methods: [] }
@@ -32,4 +34,15 @@ test "padding uses the nearest shape within the slack" {
 test "an exact size within the slack beats a larger padded one" {
   expect best_fit(hd, Frame(1920, 1080), by_16, Policy { slack: 7, methods: [:pad] }).frame
     == Frame(1792, 1008)
+}
+
+test "a crop is used only outside the protected area, and in the order of preference" {
+  croppable = Source { ..hd, protected: hd.frame.center(Frame(1900, 1060)) }
+  crop_first = Policy { slack: 5, methods: [:crop, :pad] }
+  pad_first = Policy { slack: 5, methods: [:pad, :crop] }
+  expect best_fit(croppable, hd.frame, by_16, crop_first).kept
+    == Area { left: 1, size: Frame(1918, 1080) }
+  expect best_fit(croppable, hd.frame, by_16, pad_first).compromise == :padding
+  expect best_fit(hd, hd.frame, by_16, crop_first).compromise == :padding
+  expect best_fit(hd, hd.frame, by_16, Policy { slack: 5, methods: [:crop] }) fails :no_fit
 }

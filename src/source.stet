@@ -1,8 +1,13 @@
 // The film that the ladder is made from.
-import ./geometry { Frame, PixelShape }
+import ./geometry { Area, Frame, PixelShape }
 import ./ratio { Ratio }
 
-pub data Source { frame: Frame, pixel: PixelShape = geometry.square }
+pub data Source { frame: Frame, pixel: PixelShape, protected: Area } where frame.holds(protected)
+
+// Returns a source whose whole picture is protected.
+pub fn Source.new(frame: Frame, pixel: PixelShape = geometry.square) -> Source {
+  Source { frame, pixel, protected: Area { size: frame } }
+}
 
 pub fn Source.displayed_shape(self) -> Ratio { @frame.displayed_shape(@pixel) }
 
@@ -12,7 +17,20 @@ pub fn Source.stored_shape(self, pixel: PixelShape) -> Ratio {
   Ratio(shape.numerator * pixel.denominator, shape.denominator * pixel.numerator).reduced()
 }
 
-const dvd = Source { frame: Frame(720, 480), pixel: Ratio(32, 27) }
+// Places an area of this size as near the center as it can be while it covers the protected area.
+pub fn Source.keep(self, size: Frame) -> Area? {
+  require size.fits_in(@frame)
+
+  if not @protected.size.fits_in(size) { return none }
+  centered = @frame.center(size)
+  Area {
+    left: centered.left.clamp(@protected.right() - size.width, @protected.left),
+    top: centered.top.clamp(@protected.bottom() - size.height, @protected.top),
+    size,
+  }
+}
+
+const dvd = Source(Frame(720, 480), Ratio(32, 27))
 
 expect dvd.stored_shape(geometry.square) == Ratio(16, 9)
 expect dvd.stored_shape(dvd.pixel) == Ratio(3, 2)
