@@ -4,8 +4,12 @@ import ./geometry { Area, Frame, PixelShape, Pixels }
 import ./ratio { Ratio }
 import ./source { Source }
 
-// `rounding` is a frame so near the right shape that no whole pixel of correction would help.
-pub type Compromise = exact | rounding | crop | padding
+pub type Compromise =
+  | exact
+  | rounding  // the frame is within half a pixel of the right shape as it is
+  | new_pixel(in_place_of: PixelShape)
+  | crop
+  | padding
 
 // The `kept` area of the source is scaled to the `picture` area of the frame. The rest of the frame
 // is bars.
@@ -83,6 +87,31 @@ pub fn Fit.cropped(source: Source, frame: Frame, pixel: PixelShape) -> Fit? {
   size = try largest_inside(source.frame, source.pixel, frame.displayed_shape(pixel))
   compromise: Compromise = if size == source.frame { :rounding } else { :crop }
   kept = try source.keep(size)
+  Fit { source, frame, pixel, kept, picture: Area { size: frame }, compromise }
+}
+
+// Scales the whole source to fill the frame, and restores its shape by changing the pixel's, to
+// terms of at most `limit`. Returns none if that would enlarge it, or no such pixel is near enough.
+pub fn Fit.reshaped(source: Source, frame: Frame, from: PixelShape, limit: Pixels) -> Fit? {
+  if not frame.fits_in(source.frame) { return none }
+
+  shape = source.displayed_shape()
+  needed = Ratio(shape.numerator * frame.height, shape.denominator * frame.width)
+  pixel = needed.approximate(limit)
+  error = i128(pixel.numerator) * needed.denominator - i128(pixel.denominator) * needed.numerator
+  tolerance = max(pixel.numerator * shape.denominator, pixel.denominator * shape.numerator)
+  if 2 * error.abs() > tolerance { return none }
+
+  is_new = pixel != geometry.square and pixel != source.pixel
+  compromise: Compromise = if is_new {
+    :new_pixel(from)
+  } else if error == 0 {
+    :exact
+  } else {
+    :rounding
+  }
+
+  kept = Area { size: source.frame }
   Fit { source, frame, pixel, kept, picture: Area { size: frame }, compromise }
 }
 

@@ -44,3 +44,21 @@ test "a crop doesn't enlarge what's left" {
   dvd = Source { ..Source(Frame(720, 480), Ratio(32, 27)), protected: Area { size: Frame(1, 1) } }
   expect Fit.cropped(dvd, Frame(720, 456), geometry.square) is none
 }
+
+fn reshaped(frame: Frame, limit: Pixels) -> Fit? { Fit.reshaped(hd, frame, geometry.square, limit) }
+
+test "a new pixel shape is as near as the limit allows, and isn't called exact" {
+  expect reshaped(Frame(1904, 1072), 65_535)?.pixel == Ratio(1072, 1071)
+  expect reshaped(Frame(1904, 1072), 65_535)?.compromise == :new_pixel(geometry.square)
+  expect reshaped(Frame(1904, 1072), 1000)?.pixel == Ratio(1000, 999)
+}
+
+test "a pixel shape that leaves more than half a pixel of distortion is refused" {
+  expect reshaped(Frame(1904, 1072), 255) is none
+  expect reshaped(Frame(853, 480), 1)?.compromise == :rounding
+  expect reshaped(Frame(852, 480), 1) is none
+}
+
+test "a new pixel shape doesn't excuse enlarging" {
+  expect reshaped(Frame(1920, 1088), 65_535) is none
+}

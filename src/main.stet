@@ -19,7 +19,7 @@ data Options {
   targets: OneOrMore,  // a box to fit in, such as 1280x720, or a height, such as 720p
   devices: OneOrMore,  // NAME, or with demands, NAME:mod=16x8,max=1920x1080,pixels=any
   slack: Percent = 5,  // how far below a target a size may be, for a better shape
-  allow: Text = "crop,pad",  // the compromises to use, best first, or none
+  allow: Text = "pixel,crop,pad",  // the compromises to use, best first, or none
 }
 
 Options is cli.Cli {

@@ -51,6 +51,21 @@ test "prints a crop that keeps clear of the protected area" with scenarios {
   })
 }
 
+test "prints a new pixel shape for the devices that take one" with scenarios {
+  expected = """
+    Source: 1920x1080 with 1:1 pixels, displayed as 16:9
+
+    target  size       pixel      compromise                      distortion  devices
+    1080p   1904x1072  1072:1071  pixels wider than 1:1 (0.094%)  none        box
+    1080p   1904x1072  1:1        pad 0 top, 1 bottom (0.094%)    none        box,tv
+
+    """
+  with_tool(() => {
+    expect run_command("1920x1080 -t 1080p -d box:mod=16,pixels=any -d tv:mod=16")
+      == CommandResult { stdout: expected }
+  })
+}
+
 test "exits with 1 if a target has no size" with scenarios {
   expected = """
     Source: 720x480 with 32:27 pixels, displayed as 16:9

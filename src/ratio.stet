@@ -40,6 +40,22 @@ pub fn Ratio.mismatch(self, other: Ratio) -> Ratio {
   if @is_below(other) { quotient.inverse() } else { quotient }
 }
 
+// Returns the nearest fraction whose terms are at most `limit`, in lowest terms. A tie goes down.
+pub fn Ratio.approximate(self, limit: Positive) -> Ratio {
+  claim result.numerator <= limit and result.denominator <= limit
+
+  lowest = @reduced()
+  if lowest.numerator <= limit and lowest.denominator <= limit { return lowest }
+
+  above = @next_above(limit, limit) else return Ratio(limit, 1)
+  below = (@inverse().next_above(limit, limit) else return Ratio(1, limit)).inverse()
+  middle = Ratio(
+    above.numerator * below.denominator + below.numerator * above.denominator,
+    2 * above.denominator * below.denominator,
+  )
+  if middle.is_below(self) { above } else { below }
+}
+
 // Returns the smallest fraction above this one whose terms are within the limits.
 //
 // This expands the continued fraction. `low` and `high` are its latest convergents on each side,

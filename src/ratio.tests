@@ -8,6 +8,9 @@ test "finds the well-known approximations of pi" {
   expect pi.next_above(100, 100) == Ratio(22, 7)
   expect pi.next_above(1000, 1000) == Ratio(355, 113)
   expect pi.next_above(3, 1000) is none
+  expect pi.approximate(350) == Ratio(333, 106)
+  expect pi.approximate(300) == Ratio(289, 92)
+  expect pi.approximate(1) == Ratio(1, 1)
 }
 
 test "the largest terms don't overflow" {
@@ -29,4 +32,15 @@ test "agrees with trying every fraction" (n: Small, d: Small, max_n: Small, max_
   }
 
   expect Ratio(n, d).next_above(max_n, max_d) == best
+}
+
+test "no fraction is nearer than the approximation" (n: Small, d: Small, limit: Small) {
+  found = Ratio(n, d).approximate(limit)
+  error = (found.numerator * d - n * found.denominator).abs()
+  expect found == found.reduced()
+  for bottom in 1..=limit {
+    for top in 1..=limit {
+      expect error * bottom <= (top * d - n * bottom).abs() * found.denominator
+    }
+  }
 }

@@ -55,6 +55,10 @@ fn compromise(fit: Fit) -> Text {
   match fit.compromise {
     :exact => "exact"
     :rounding => "rounding"
+    :new_pixel(usual) => {
+      way = if usual.is_below(fit.pixel) { "wider" } else { "narrower" }
+      "pixels {way} than {usual} ({percent_apart(usual, fit.pixel)})"
+    }
     :crop => "crop {margins(fit.source.frame, fit.kept)}"
     :padding => "pad {margins(fit.frame, fit.picture)}"
   }

@@ -1,13 +1,13 @@
 // Chooses the best size for one target and one set of demands.
 import ./device { Demands }
 import ./fit { Fit }
-import ./geometry { Frame, PixelShape }
+import ./geometry { Frame, PixelShape, Pixels }
 import ./ratio { Ratio }
 import ./source { Source }
 import ./window { Percent, Side, Window }
 
 // A way to put the picture in a frame of the wrong shape.
-pub type Method = crop | pad
+pub type Method = pixel | crop | pad
 
 // What the engineer will put up with. Where methods tie, the earlier one is used.
 pub data Policy { slack: Percent, methods: List<Method> }
@@ -45,7 +45,8 @@ pub fn best_fit(source: Source, target: Frame, demands: Demands, policy: Policy)
     window = Window.around(ideal, target, demands, policy.slack)
     if not window.is_empty() { refusal = :no_fit }
 
-    for fit in (Search { source, pixel, window }).fits(policy.methods) {
+    search = Search { source, pixel, window, max_pixel_term: demands.max_pixel_term }
+    for fit in search.fits(policy.methods) {
       candidate = Candidate {
         fit,
         lines: ideal.height,
@@ -61,7 +62,7 @@ pub fn best_fit(source: Source, target: Frame, demands: Demands, policy: Policy)
 }
 
 // A search of one window, in one kind of pixel.
-type Search { source: Source, pixel: PixelShape, window: Window }
+type Search { source: Source, pixel: PixelShape, window: Window, max_pixel_term: Pixels }
 
 // Returns the exact fit, or else each method's nearest fit on each side.
 fn Search.fits(self, methods: [Method]) -> List<Fit> {
@@ -87,6 +88,7 @@ fn Search.within_source(self) -> Window {
 fn Search.unenlarged(self, method: Method, side: Side) -> Window {
   full_size = @source.frame.inscribe(@source.stored_shape(@pixel))
   match (method, side) {
+    (:pixel, _) => @within_source()
     // The frame's height sets the scale.
     (:pad, :wider) | (:crop, :narrower) => @window.no_taller_than(full_size.height.floor())
     // Its width does.
@@ -96,6 +98,7 @@ fn Search.unenlarged(self, method: Method, side: Side) -> Window {
 
 fn Search.apply(self, method: Method, frame: Frame) -> Fit? {
   match method {
+    :pixel => Fit.reshaped(@source, frame, @pixel, @max_pixel_term)
     :crop => Fit.cropped(@source, frame, @pixel)
     :pad => Fit.padded(@source, frame, @pixel)
   }

@@ -46,3 +46,10 @@ test "a crop is used only outside the protected area, and in the order of prefer
   expect best_fit(hd, hd.frame, by_16, crop_first).compromise == :padding
   expect best_fit(hd, hd.frame, by_16, Policy { slack: 5, methods: [:crop] }) fails :no_fit
 }
+
+test "a new pixel shape is used only if the device takes it" {
+  policy = Policy { slack: 5, methods: [:pixel, :pad] }
+  flexible = Demands { ..by_16, max_pixel_term: geometry.max_pixels }
+  expect best_fit(hd, hd.frame, flexible, policy).pixel == Ratio(1072, 1071)
+  expect best_fit(hd, hd.frame, by_16, policy).compromise == :padding
+}
