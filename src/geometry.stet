@@ -58,6 +58,19 @@ pub fn Frame.displayed_shape(self, pixel: PixelShape) -> Ratio {
   Ratio(@width * pixel.numerator, @height * pixel.denominator)
 }
 
+// How well a frame suits a shape. For one frame, a crop, padding and a new pixel shape all make up
+// for the same mismatch, so it measures them all.
+pub type Nearness { mismatch: Ratio, area: Int }
+
+pub fn Frame.nearness(self, shape: Ratio) -> Nearness {
+  Nearness { mismatch: @shape().mismatch(shape), area: @area() }
+}
+
+pub fn Nearness.beats(self, other: Nearness) -> Bool {
+  if @mismatch.has_value_of(other.mismatch) { return @area > other.area }
+  @mismatch.is_below(other.mismatch)
+}
+
 // A size whose sides needn't be whole numbers of pixels.
 pub data Extent { width: Ratio, height: Ratio }
 

@@ -53,3 +53,9 @@ test "a new pixel shape is used only if the device takes it" {
   expect best_fit(hd, hd.frame, flexible, policy).pixel == Ratio(1072, 1071)
   expect best_fit(hd, hd.frame, by_16, policy).compromise == :padding
 }
+
+test "if the nearest frames need pixels that the device can't take, one further off is used" {
+  coarse = Demands { ..by_16, max_pixel_term: 100 }
+  fit = best_fit(hd, hd.frame, coarse, Policy { slack: 5, methods: [:pixel] })
+  expect fit.frame == Frame(1856, 1056) and fit.pixel == Ratio(88, 87)
+}

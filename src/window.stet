@@ -44,11 +44,36 @@ pub fn Window.no_taller_than(self, height: Size) -> Window {
 // Returns the largest frame of exactly this shape.
 pub fn Window.exact(self, shape: Ratio) -> Frame? { @largest(@in_steps(shape)) }
 
-pub type Side = wider | narrower
+// Offers `attempt` each frame that isn't exactly this shape, and returns its first result. The
+// nearest shape comes first, and of two that are as near, the larger frame.
+pub fn Window.first_by_nearness<T>(self, shape: Ratio, attempt: fn(Frame) -> T?) -> T? {
+  var wider = @nearest(shape, :wider), narrower = @nearest(shape, :narrower)
+  loop {
+    if wider is some(frame) and not (narrower is some(other) and is_better(other, frame, shape)) {
+      if attempt(frame) is some(found) { return found }
+      wider = @after(frame, :wider)
+    } else {
+      frame = try narrower
+      if attempt(frame) is some(found) { return found }
+      narrower = @after(frame, :narrower)
+    }
+  }
+}
+
+fn is_better(frame: Frame, other: Frame, shape: Ratio) -> Bool {
+  frame.nearness(shape).beats(other.nearness(shape))
+}
+
+type Side = wider | narrower
+
+// Returns the next smaller frame of the same shape, or else the next shape out.
+fn Window.after(self, frame: Frame, side: Side) -> Frame? {
+  @no_wider_than(frame.width - 1).exact(frame.shape()) else @nearest(frame.shape(), side)
+}
 
 // Returns the frame whose shape is nearest to this one, and strictly on that side of it. Of several
 // with the same shape, it's the largest.
-pub fn Window.nearest(self, shape: Ratio, side: Side) -> Frame? {
+fn Window.nearest(self, shape: Ratio, side: Side) -> Frame? {
   match side {
     :wider => @next_wider(shape)
     :narrower => @transposed().next_wider(shape.inverse()).map(frame => frame.transposed())

@@ -56,3 +56,30 @@ test "the nearest frame is the one that trying them all finds" (
 
   expect near.nearest(wanted, side) == best
 }
+
+test "every inexact frame is offered once, and in order" (
+  shape: (Short, Short),
+  target: (Short, Short),
+  step: Step,
+  slack: Percent,
+) {
+  wanted = Ratio(shape.0, shape.1)
+  near = window(wanted, Frame(target.0, target.1), step, slack)
+  var offered = List<Frame>()
+  _ = near.first_by_nearness<Frame>(wanted, frame => {
+    offered.push(frame)
+    none
+  })
+
+  var count = 0
+  for rows in near.heights.first..=near.heights.last {
+    for columns in near.widths.first..=near.widths.last {
+      if columns * shape.1 == rows * shape.0 { continue }
+      expect offered.has(Frame(columns * step, rows * step))
+      count += 1
+    }
+  }
+
+  expect offered.size == count
+  for i in 1..offered.size { expect not is_better(offered[i], offered[i - 1], wanted) }
+}
