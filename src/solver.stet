@@ -23,10 +23,15 @@ type Candidate {
   nearness: Nearness,
 }
 
-// Pixels that keep more lines come first, since the other kind may fall far short of the target.
-fn Candidate.beats(self, other: Candidate) -> Bool {
-  if not @lines.has_value_of(other.lines) { return other.lines.is_below(@lines) }
-  @nearness.beats(other.nearness)
+fn Candidate.beats(self, other: Candidate, slack: Percent) -> Bool {
+  if @falls_short_of(other, slack) { return false }
+  other.falls_short_of(self, slack) or @nearness.beats(other.nearness)
+}
+
+// One kind of pixel may lose many lines that the other keeps, and a better shape isn't worth that.
+fn Candidate.falls_short_of(self, other: Candidate, slack: Percent) -> Bool {
+  @lines.is_below(other.lines)
+    and @fit.frame.height * 100 * other.lines.denominator < other.lines.numerator * (100 - slack)
 }
 
 // Sizes are sought in square pixels, and in the source's own if they're accepted.
@@ -47,7 +52,7 @@ pub fn best_fit(source: Source, target: Frame, demands: Demands, policy: Policy)
     search = Search { source, pixel, demands, methods: policy.methods }
     fit = search.run(window) else continue
     candidate = Candidate { fit, lines: ideal.height, nearness: fit.frame.nearness(shape) }
-    if best is some(rival) and not candidate.beats(rival) { continue }
+    if best is some(rival) and not candidate.beats(rival, policy.slack) { continue }
     best = candidate
   }
 

@@ -24,6 +24,16 @@ test "the source's own pixels are used where they keep more lines" {
   expect best_fit(dvd, Frame(640, 360), any_pixel, exact_only).frame == Frame(640, 360)
 }
 
+test "an exact size in the other kind of pixel wins, if its height is within the slack" {
+  pal = Source(Frame(720, 576), Ratio(16, 15))
+  demands = Demands { ..any_pixel, width_step: 16, height_step: 30 }
+  loose = best_fit(pal, pal.frame, demands, Policy { slack: 7, methods: [:pad] })
+  expect loose.frame == Frame(720, 540) and loose.compromise == :exact
+
+  tight = best_fit(pal, pal.frame, demands, Policy { slack: 6, methods: [:pad] })
+  expect tight.frame == Frame(720, 570) and tight.pixel == pal.pixel
+}
+
 test "padding uses the nearest shape within the slack" {
   expect best_fit(hd, Frame(1920, 1080), by_16, Policy { slack: 5, methods: [:pad] }).frame
     == Frame(1904, 1072)
