@@ -21,3 +21,16 @@ pub fn Demands.accept(self, frame: Frame, pixel: PixelShape) -> Bool {
     and frame.fits_in(@max_frame)
     and @accept_pixel(pixel)
 }
+
+// Returns demands that accept just what both of these do, or none if no frame is a multiple of
+// both.
+pub fn Demands.combined(self, other: Demands) -> Demands? {
+  Demands {
+    width_step: try common_multiple(@width_step, other.width_step),
+    height_step: try common_multiple(@height_step, other.height_step),
+    max_frame: @max_frame.overlap(other.max_frame),
+    max_pixel_term: min(@max_pixel_term, other.max_pixel_term),
+  }
+}
+
+fn common_multiple(a: Pixels, b: Pixels) -> Pixels? { Pixels.of(a / a.gcd(b) * b) }

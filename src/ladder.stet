@@ -1,5 +1,5 @@
 // Builds the ladder: for each target, its sizes and the devices that they serve.
-import ./device { Device }
+import ./device { Demands, Device }
 import ./fit { Fit }
 import ./geometry { Frame }
 import ./solver { Policy, Refusal }
@@ -8,7 +8,13 @@ import ./source { Source }
 // A size has to fit in `frame`. `name` is how the engineer wrote it.
 pub data Target { name: Text, frame: Frame }
 
-pub data Request { source: Source, targets: List<Target>, devices: List<Device>, policy: Policy }
+pub data Request {
+  source: Source,
+  targets: List<Target>,
+  devices: List<Device>,
+  policy: Policy,
+  shares_sizes: Bool = false,  // whether fewer sizes matter more than each device's best
+}
 
 pub data Offer { fit: Fit, devices: List<Device> }
 pub data Unserved { device: Device, refusal: Refusal }
@@ -20,22 +26,43 @@ pub fn build(request: Request) -> List<Rung> {
 
 fn plays(device: Device, fit: Fit) -> Bool { device.demands.accept(fit.frame, fit.pixel) }
 
-// Each device gets its own best size, and is also listed for the other sizes that it can play.
+// A size, and the demands that it was chosen for.
+type Choice { demands: Demands, fit: Fit }
+
+// Each device has a size chosen for it, and is also listed for the other sizes that it can play.
 fn build_rung(request: Request, target: Target) -> Rung {
-  var fits = List<Fit>(), unserved = List<Unserved>()
+  var choices = List<Choice>(), unserved = List<Unserved>()
   for device in request.devices {
-    fit = solver.best_fit(request.source, target.frame, device.demands, request.policy) catch e {
+    choice = choose(request, target, device.demands) catch e {
       unserved.push(Unserved { device, refusal: e })
       continue
     }
 
-    fits.push_unique(fit)
+    if request.shares_sizes and join(edit choices, request, target, device.demands) { continue }
+    choices.push(choice)
   }
 
+  var fits = List<Fit>()
+  for choice in choices { fits.push_unique(choice.fit) }
   fits.sort_by(fit => -fit.frame.area())
   unserved.retain(entry => not fits.any(fit => plays(entry.device, fit)))
   offers = fits.map(fit => Offer { fit, devices: request.devices.filter(each => plays(each, fit)) })
   Rung { target, offers, unserved }
+}
+
+fn choose(request: Request, target: Target, demands: Demands) -> Choice {
+  Choice { demands, fit: solver.best_fit(request.source, target.frame, demands, request.policy) }
+}
+
+// Adds the demands to the first choice that still has a size with them. Returns false if none does.
+fn join(edit choices: List<Choice>, request: Request, target: Target, demands: Demands) -> Bool {
+  for edit choice in choices {
+    both = choice.demands.combined(demands) else continue
+    choice = choose(request, target, both) catch Refusal(_) { continue }
+    return true
+  }
+
+  false
 }
 
 // Returns whether every target has a size, and every device has one at some target.

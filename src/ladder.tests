@@ -29,3 +29,16 @@ test "a ladder is incomplete if a device or a target has no size" {
   expect not is_complete(build(hd_request([Frame(1920, 1080)], [web, phone])), [web, phone])
   expect not is_complete(build(hd_request([Frame(1920, 1080), Frame(1280, 720)], [phone])), [phone])
 }
+
+fn shared_rung(devices: [Device]) -> Rung {
+  build(Request { ..hd_request([Frame(1920, 1080)], devices), shares_sizes: true })[0]
+}
+
+test "devices can share one size, and one that can't reach the target doesn't shrink it" {
+  expect shared_rung([web, phone, tv]).summary() == ["1792x1008 web tv"]
+}
+
+test "a device that can't share still gets a size" {
+  odd = Device { name: "odd", demands: Demands { height_step: 27 } }
+  expect shared_rung([tv, odd, web]).summary() == ["1920x1080 odd web", "1792x1008 tv web"]
+}

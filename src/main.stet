@@ -20,6 +20,7 @@ data Options {
   devices: OneOrMore,  // NAME, or with demands, NAME:mod=16x8,max=1920x1080,pixels=any
   slack: Percent = 5,  // how far below a target a size may be, for a better shape
   allow: Text = "pixel,crop,pad",  // the compromises to use, best first, or none
+  share: Bool,  // give devices one size for each target where they can share it
 }
 
 Options is cli.Cli {
@@ -47,6 +48,7 @@ fn read_request(options: Options) -> Request {
     targets,
     devices: notation.devices(options.devices),
     policy: Policy { slack: options.slack, methods: notation.methods(options.allow) },
+    shares_sizes: options.share,
   }
 }
 

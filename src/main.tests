@@ -66,6 +66,15 @@ test "prints a new pixel shape for the devices that take one" with scenarios {
   })
 }
 
+test "--share leaves one size for both devices" with scenarios {
+  with_tool(() => {
+    result = run_command("1920x1080 -t 1080p -d web:mod=2 -d tv:mod=16 --slack 10 --share")
+    expect result.stdout.ends_with(
+      "devices\n1080p   1792x1008  1:1    exact       none        web,tv\n"
+    )
+  })
+}
+
 test "exits with 1 if a target has no size" with scenarios {
   expected = """
     Source: 720x480 with 32:27 pixels, displayed as 16:9
