@@ -39,6 +39,6 @@ test "devices can share one size, and one that can't reach the target doesn't sh
 }
 
 test "a device that can't share still gets a size" {
-  odd = Device { name: "odd", demands: Demands { height_step: 27 } }
+  odd = Device { name: "odd", demands: Demands { height_step: 135 } }
   expect shared_rung([tv, odd, web]).summary() == ["1920x1080 odd web", "1792x1008 tv web"]
 }

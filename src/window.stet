@@ -9,11 +9,15 @@ pub type Percent = Int where 0 <= it <= 100
 type Span { step: Pixels, first: Pixels, last: Int }
   where 0 <= last, last * step <= geometry.max_pixels
 
-// The span reaches the multiples on both sides of the ideal, however little slack there is.
-fn Span.around(ideal: Ratio, step: Pixels, limit: Pixels, slack: Percent) -> Span {
-  steps = Ratio(ideal.numerator, ideal.denominator * step)
-  least = (steps.numerator * (100 - slack)).ceil_div(steps.denominator * 100)
-  Span { step, first: max(1, min(least, steps.floor())), last: min(steps.ceil(), limit / step) }
+// The span runs from `scale` times the ideal length to the first multiple at or above it.
+fn Span.around(ideal: Ratio, scale: Ratio, step: Pixels, limit: Pixels) -> Span {
+  top = i128(ideal.numerator) * scale.numerator
+  bottom = i128(ideal.denominator) * scale.denominator * step
+  Span {
+    step,
+    first: Int((top + bottom - 1) / bottom),
+    last: min(ideal.ceil().ceil_div(step), limit / step),
+  }
 }
 
 fn Span.up_to(self, length: Size) -> Span { Span { ..self, last: min(@last, length / @step) } }
@@ -23,10 +27,26 @@ pub type Window { widths: Span, heights: Span }
 // Returns the frames that are near the ideal size, fit in the target and meet the demands.
 pub fn Window.around(ideal: Extent, target: Frame, demands: Demands, slack: Percent) -> Window {
   limit = target.overlap(demands.max_frame)
+  scale = least_scale(ideal, demands, slack)
   Window {
-    widths: Span.around(ideal.width, demands.width_step, limit.width, slack),
-    heights: Span.around(ideal.height, demands.height_step, limit.height, slack),
+    widths: Span.around(ideal.width, scale, demands.width_step, limit.width),
+    heights: Span.around(ideal.height, scale, demands.height_step, limit.height),
   }
+}
+
+// Returns how far the ideal size may shrink. That's by the slack, or further if a side needs it to
+// reach a multiple. The other side may then shrink as far, since it has to follow to keep the
+// shape.
+fn least_scale(ideal: Extent, demands: Demands, slack: Percent) -> Ratio {
+  var scale = if slack == 100 { Ratio(1, geometry.max_pixels) } else { Ratio(100 - slack, 100) }
+  for (length, step) in [(ideal.width, demands.width_step), (ideal.height, demands.height_step)] {
+    multiple = length.floor().round_down(step)
+    if multiple == 0 { continue }
+    needed = Ratio(multiple * length.denominator, length.numerator)
+    if needed.is_below(scale) { scale = needed }
+  }
+
+  scale
 }
 
 pub fn Window.is_empty(self) -> Bool {

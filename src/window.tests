@@ -25,6 +25,10 @@ test "even with no slack, a window reaches the next multiple down" {
   expect window(wide, full_hd, step: 2000, slack: 100).is_empty()
 }
 
+test "if one side has to go past the slack, the other may follow it" {
+  expect window(wide, Frame(160, 90), step: 16, slack: 5).nearest(wide, :wider) == Frame(144, 80)
+}
+
 test "finds the nearest shape on each side" {
   near = window(wide, full_hd, step: 16, slack: 5)
   expect near.nearest(wide, :wider) == Frame(1856, 1040)
