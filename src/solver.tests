@@ -69,3 +69,21 @@ test "if the nearest frames need pixels that the device can't take, one further 
   fit = best_fit(hd, hd.frame, coarse, Policy { slack: 5, methods: [:pixel] })
   expect fit.frame == Frame(1856, 1056) and fit.pixel == Ratio(88, 87)
 }
+
+test "with padding, any source of any size gets a frame that the device accepts" (
+  source: Source,
+  target: Frame,
+  demands: Demands,
+  slack: Percent,
+) {
+  policy = Policy { slack, methods: [:pixel, :crop, :pad] }
+  roomy = Demands { ..demands, max_frame: geometry.largest_frame }
+  fit = best_fit(source, target, roomy, policy) catch _ {
+    // The only excuse is a picture that's smaller than one step.
+    ideal = target.overlap(source.frame).inscribe(source.stored_shape(geometry.square))
+    expect ideal.width.floor() < roomy.width_step or ideal.height.floor() < roomy.height_step
+    return
+  }
+
+  expect roomy.accept(fit.frame, fit.pixel) and fit.frame.fits_in(target)
+}
