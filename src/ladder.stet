@@ -21,7 +21,30 @@ pub data Unserved { device: Device, refusal: Refusal }
 pub data Rung { target: Target, offers: List<Offer>, unserved: List<Unserved> }
 
 pub fn build(request: Request) -> List<Rung> {
+  claim result.map(rung => rung.target) == request.targets
+
+  // Every size is a fit of this source, and lists just the devices whose limits it meets.
+  claim every rung in result {
+    every offer in rung.offers { is_true_offer(request, offer) }
+  }
+
   request.targets.map(target => build_rung(request, target))
+}
+
+pub spec fn is_true_offer(request: Request, offer: Offer) -> Bool {
+  offer.fit.source == request.source
+    and (every device in offer.devices { meets_limits(offer.fit, device.demands) })
+    and every device in request.devices {
+      if meets_limits(offer.fit, device.demands) { offer.devices.has(device) }
+    }
+}
+
+pub spec fn meets_limits(fit: Fit, demands: Demands) -> Bool {
+  fit.frame.width % demands.width_step == 0
+    and fit.frame.height % demands.height_step == 0
+    and fit.frame.width <= demands.max_frame.width
+    and fit.frame.height <= demands.max_frame.height
+    and max(fit.pixel.numerator, fit.pixel.denominator) <= demands.max_pixel_term
 }
 
 fn plays(device: Device, fit: Fit) -> Bool { device.demands.accept(fit.frame, fit.pixel) }
@@ -31,8 +54,13 @@ type Choice { demands: Demands, fit: Fit }
 
 // Each device has a size chosen for it, and is also listed for the other sizes that it can play.
 fn build_rung(request: Request, target: Target) -> Rung {
+  claim result.target == target
+  claim every offer in result.offers { is_true_offer(request, offer) }
+
   var choices = List<Choice>(), unserved = List<Unserved>()
   for device in request.devices {
+    invariant every choice in choices { choice.fit.source == request.source }
+
     choice = choose(request, target, device.demands) catch e {
       unserved.push(Unserved { device, refusal: e })
       continue
@@ -43,7 +71,12 @@ fn build_rung(request: Request, target: Target) -> Rung {
   }
 
   var fits = List<Fit>()
-  for choice in choices { fits.push_unique(choice.fit) }
+  for choice in choices {
+    invariant every fit in fits { fit.source == request.source }
+
+    fits.push_unique(choice.fit)
+  }
+
   fits.sort_by(fit => -fit.frame.area())
   unserved.retain(entry => not fits.any(fit => plays(entry.device, fit)))
   offers = fits.map(fit => Offer { fit, devices: request.devices.filter(each => plays(each, fit)) })
@@ -56,6 +89,10 @@ fn choose(request: Request, target: Target, demands: Demands) -> Choice {
 
 // Adds the demands to the first choice that still has a size with them. Returns false if none does.
 fn join(edit choices: List<Choice>, request: Request, target: Target, demands: Demands) -> Bool {
+  claim if (every choice in old choices { choice.fit.source == request.source }) {
+    every choice in choices { choice.fit.source == request.source }
+  }
+
   for edit choice in choices {
     both = choice.demands.combined(demands) else continue
     choice = choose(request, target, both) catch Refusal(_) { continue }

@@ -17,8 +17,10 @@ pub fn Ratio.inverse(self) -> Ratio { Ratio(@denominator, @numerator) }
 
 pub fn Ratio.reduced(self) -> Ratio {
   claim result.numerator * @denominator == @numerator * result.denominator
+  claim are_coprime(result.numerator, result.denominator)
 
   divisor = @numerator.gcd(@denominator)
+  proof quotients_are_coprime(@numerator, @denominator, divisor)
   Ratio(@numerator / divisor, @denominator / divisor)
 }
 
@@ -142,4 +144,53 @@ proof fn nothing_simpler_between(low: Terms, high: Terms, x: Ratio, n: Int, d: I
   prove if x.numerator * d < n * x.denominator { above_low >= 1 }
   prove n == above_low * high.top + below_high * low.top
   prove d == above_low * high.bottom + below_high * low.bottom
+}
+
+pub spec fn are_coprime(a: Int, b: Int) -> Bool {
+  every k: Int {
+    if k > 1 { a % k != 0 or b % k != 0 }
+  }
+}
+
+proof fn quotients_are_coprime(a: Int, b: Int, greatest: Int) {
+  require a > 0, b > 0, greatest > 0, a % greatest == 0, b % greatest == 0
+  require every d: Int {
+    if d > 0 and a % d == 0 and b % d == 0 { greatest % d == 0 }
+  }
+
+  claim are_coprime(a / greatest, b / greatest)
+
+  prove every k: Int {
+    if k > 1 { a / greatest % k != 0 or b / greatest % k != 0 }
+  } by {
+    prove if a / greatest % k == 0 { a % (greatest * k) == 0 }
+    prove if b / greatest % k == 0 { b % (greatest * k) == 0 }
+    prove greatest % (greatest * k) != 0
+  }
+}
+
+// Every way to write a fraction is a multiple of its lowest terms, a and b.
+pub proof fn is_multiple_of_lowest(a: Int, b: Int, n: Int, d: Int) {
+  require a > 0, b > 0, n > 0, d > 0, are_coprime(a, b), a * d == n * b
+  claim n == n / a * a and d == n / a * b
+  decreases a + b
+
+  if a > b {
+    difference_is_coprime(a, b)
+    is_multiple_of_lowest(a - b, b, n - d, d)
+  } else if b > a {
+    difference_is_coprime(b, a)
+    is_multiple_of_lowest(a, b - a, n, d - n)
+  } else {
+    prove a % a == 0
+  }
+}
+
+proof fn difference_is_coprime(a: Int, b: Int) {
+  require a > b > 0, are_coprime(a, b)
+  claim are_coprime(a - b, b) and are_coprime(b, a - b)
+
+  prove every k: Int {
+    if k > 1 and (a - b) % k == 0 and b % k == 0 { a % k == 0 }
+  }
 }

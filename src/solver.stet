@@ -42,8 +42,12 @@ fn starting_pixels(source: Source, demands: Demands) -> List<PixelShape> {
 }
 
 pub fn best_fit(source: Source, target: Frame, demands: Demands, policy: Policy) -> Fit {
+  claim if succeeds { result.source == source }
+
   var best: Candidate? = none, refusal = Refusal.no_frame
   for pixel in starting_pixels(source, demands) {
+    invariant if best is some(candidate) { candidate.fit.source == source }
+
     shape = source.stored_shape(pixel)
     ideal = target.overlap(source.frame).inscribe(shape)
     window = Window.around(ideal, target, demands, policy.slack)
@@ -63,6 +67,8 @@ pub fn best_fit(source: Source, target: Frame, demands: Demands, policy: Policy)
 type Search { source: Source, pixel: PixelShape, demands: Demands, methods: [Method] }
 
 fn Search.run(self, window: Window) -> Fit? {
+  claim if result is some(fit) { fit.source == @source }
+
   shape = @source.stored_shape(@pixel)
   unenlarged = window.no_wider_than(@source.frame.width).no_taller_than(@source.frame.height)
   if unenlarged.exact(shape) is some(frame) { return Fit.exact(@source, frame, @pixel) }
@@ -72,6 +78,8 @@ fn Search.run(self, window: Window) -> Fit? {
 }
 
 fn Search.place_in(self, frame: Frame) -> Fit? {
+  claim if result is some(fit) { fit.source == @source }
+
   for method in @methods {
     fit = match method {
       :pixel => Fit.reshaped(@source, frame, @pixel, @demands.max_pixel_term)

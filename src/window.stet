@@ -20,6 +20,10 @@ fn Span.around(ideal: Ratio, scale: Ratio, step: Pixels, limit: Pixels) -> Span 
   }
 }
 
+spec fn Span.has(self, length: Int) -> Bool {
+  length % @step == 0 and @first <= length / @step <= @last
+}
+
 fn Span.up_to(self, length: Size) -> Span { Span { ..self, last: min(@last, length / @step) } }
 
 pub type Window { widths: Span, heights: Span }
@@ -49,6 +53,10 @@ fn least_scale(ideal: Extent, demands: Demands, slack: Percent) -> Ratio {
   scale
 }
 
+pub spec fn Window.has(self, frame: Frame) -> Bool {
+  @widths.has(frame.width) and @heights.has(frame.height)
+}
+
 pub fn Window.is_empty(self) -> Bool {
   @widths.last < @widths.first or @heights.last < @heights.first
 }
@@ -62,7 +70,16 @@ pub fn Window.no_taller_than(self, height: Size) -> Window {
 }
 
 // Returns the largest frame of exactly this shape.
-pub fn Window.exact(self, shape: Ratio) -> Frame? { @largest(@in_steps(shape)) }
+pub fn Window.exact(self, shape: Ratio) -> Frame? {
+  claim if result is some(frame) { @has(frame) and frame.shape().has_value_of(shape) }
+  claim every other: Frame {
+    if @has(other) and other.shape().has_value_of(shape) {
+      result is some(frame) and other.fits_in(frame)
+    }
+  }
+
+  @largest(@in_steps(shape))
+}
 
 // Offers `attempt` each frame that isn't exactly this shape, and returns its first result. The
 // nearest shape comes first, and of two that are as near, the larger frame.
@@ -124,10 +141,34 @@ fn Window.in_steps(self, shape: Ratio) -> Ratio {
 
 // The frames of one shape are the multiples of its lowest terms.
 fn Window.largest(self, shape_in_steps: Ratio) -> Frame? {
+  claim if result is some(frame) { @has(frame) and @has_shape_in_steps(frame, shape_in_steps) }
+  claim every other: Frame {
+    if @has(other) and @has_shape_in_steps(other, shape_in_steps) {
+      result is some(frame) and other.fits_in(frame)
+    }
+  }
+
   unit = shape_in_steps.reduced()
   times = min(@widths.last / unit.numerator, @heights.last / unit.denominator)
+  prove every other: Frame {
+    if @has(other) and @has_shape_in_steps(other, shape_in_steps) {
+      other.width / @widths.step <= times * unit.numerator
+        and other.height / @heights.step <= times * unit.denominator
+    }
+  } by {
+    spec n = other.width / @widths.step
+    spec d = other.height / @heights.step
+    prove unit.numerator * d == n * unit.denominator
+    ratio.is_multiple_of_lowest(unit.numerator, unit.denominator, n, d)
+    prove n / unit.numerator <= times
+  }
+
   columns = times * unit.numerator
   rows = times * unit.denominator
   if columns < @widths.first or rows < @heights.first { return none }
   Frame(columns * @widths.step, rows * @heights.step)
+}
+
+spec fn Window.has_shape_in_steps(self, frame: Frame, shape: Ratio) -> Bool {
+  frame.width / @widths.step * shape.denominator == frame.height / @heights.step * shape.numerator
 }
