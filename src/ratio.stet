@@ -69,11 +69,11 @@ pub fn Ratio.next_above(self, max_numerator: Positive, max_denominator: Positive
   }
 
   // No fraction within the limits is skipped.
-  claim every n in 1..=max_numerator {
-    every d in 1..=max_denominator {
-      if @numerator * d < n * @denominator {
-        result is some(next) and next.numerator * d <= n * next.denominator
-      }
+  claim every other: Ratio {
+    if other.numerator <= max_numerator
+        and other.denominator <= max_denominator
+        and @is_below(other) {
+      result is some(next) and not other.is_below(next)
     }
   }
 
@@ -97,12 +97,14 @@ pub fn Ratio.next_above(self, max_numerator: Positive, max_denominator: Positive
     }
   }
 
-  prove every n in 1..=max_numerator {
-    every d in 1..=max_denominator {
-      if @numerator * d < n * @denominator { high.top * d <= n * high.bottom }
+  prove every other: Ratio {
+    if other.numerator <= max_numerator
+        and other.denominator <= max_denominator
+        and @is_below(other) {
+      high.top * other.denominator <= other.numerator * high.bottom
     }
   } by {
-    nothing_simpler_between(low, high, self, n, d)
+    nothing_simpler_between(low, high, self, other.numerator, other.denominator)
   }
 
   if high.bottom == 0 { none } else { Ratio(high.top, high.bottom) }
@@ -193,4 +195,10 @@ proof fn difference_is_coprime(a: Int, b: Int) {
   prove every k: Int {
     if k > 1 and (a - b) % k == 0 and b % k == 0 { a % k == 0 }
   }
+}
+
+pub proof fn order_is_transitive(a: Ratio, b: Ratio, c: Ratio) {
+  claim if not b.is_below(a) and not c.is_below(b) { not c.is_below(a) }
+  claim if not b.is_below(a) and b.is_below(c) { a.is_below(c) }
+  claim if a.is_below(b) and not c.is_below(b) { a.is_below(c) }
 }

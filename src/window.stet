@@ -78,7 +78,8 @@ pub fn Window.exact(self, shape: Ratio) -> Frame? {
     }
   }
 
-  @largest(@in_steps(shape))
+  proof steps_keep_order(self, shape)
+  @largest(@in_steps(shape)).map(counts => @frame(counts))
 }
 
 // Offers `attempt` each frame that isn't exactly this shape, and returns its first result. The
@@ -111,64 +112,148 @@ fn Window.after(self, frame: Frame, side: Side) -> Frame? {
 // Returns the frame whose shape is nearest to this one, and strictly on that side of it. Of several
 // with the same shape, it's the largest.
 fn Window.nearest(self, shape: Ratio, side: Side) -> Frame? {
+  claim if result is some(frame) { @has(frame) and lies_beyond(frame.shape(), shape, side) }
+  claim every other: Frame {
+    if @has(other) and lies_beyond(other.shape(), shape, side) {
+      result is some(frame) and not lies_beyond(frame.shape(), other.shape(), side)
+    }
+  }
+
+  prove every other: Frame { @has(other) == @transposed().has(other.transposed()) }
   match side {
     :wider => @next_wider(shape)
     :narrower => @transposed().next_wider(shape.inverse()).map(frame => frame.transposed())
   }
 }
 
-fn Window.transposed(self) -> Window { Window { widths: @heights, heights: @widths } }
-
-// Goes up through the shapes in order, and passes over those whose frames are all too small.
-fn Window.next_wider(self, shape: Ratio) -> Frame? {
-  if @is_empty() { return none }
-
-  // Without this test, a search that finds nothing would try billions of shapes.
-  var passed = @in_steps(shape)
-  if not passed.is_below(Ratio(@widths.last, @heights.first)) { return none }
-
-  loop {
-    passed = passed.next_above(@widths.last, @heights.last)
-      else panic("the window's widest frame is still ahead")
-    if @largest(passed) is some(frame) { return frame }
-  }
+spec fn lies_beyond(shape: Ratio, other: Ratio, side: Side) -> Bool {
+  if side is :wider { other.is_below(shape) } else { shape.is_below(other) }
 }
 
-// Measures a shape in steps of width and steps of height, so that any whole terms meet the demands.
+fn Window.transposed(self) -> Window { Window { widths: @heights, heights: @widths } }
+
+fn Window.next_wider(self, shape: Ratio) -> Frame? {
+  claim if result is some(frame) { @has(frame) and shape.is_below(frame.shape()) }
+  claim every other: Frame {
+    if @has(other) and shape.is_below(other.shape()) {
+      result is some(frame) and not other.shape().is_below(frame.shape())
+    }
+  }
+
+  proof steps_keep_order(self, shape)
+  counts = try @next_counts(@in_steps(shape))
+  frame = @frame(counts)
+  proof steps_keep_order(self, frame.shape())
+  prove every other: Frame {
+    if @has(other) and not @counts(other).is_below(counts) {
+      not other.shape().is_below(frame.shape())
+    }
+  }
+
+  frame
+}
+
+// The searches below count in steps, so that any whole numbers meet the demands. A frame's counts
+// are a Ratio of its steps across to its steps down.
 fn Window.in_steps(self, shape: Ratio) -> Ratio {
   Ratio(shape.numerator * @heights.step, shape.denominator * @widths.step)
 }
 
-// The frames of one shape are the multiples of its lowest terms.
-fn Window.largest(self, shape_in_steps: Ratio) -> Frame? {
-  claim if result is some(frame) { @has(frame) and @has_shape_in_steps(frame, shape_in_steps) }
-  claim every other: Frame {
-    if @has(other) and @has_shape_in_steps(other, shape_in_steps) {
-      result is some(frame) and other.fits_in(frame)
-    }
-  }
+fn Window.frame(self, counts: Ratio) -> Frame {
+  claim @counts(result) == counts
 
-  unit = shape_in_steps.reduced()
-  times = min(@widths.last / unit.numerator, @heights.last / unit.denominator)
-  prove every other: Frame {
-    if @has(other) and @has_shape_in_steps(other, shape_in_steps) {
-      other.width / @widths.step <= times * unit.numerator
-        and other.height / @heights.step <= times * unit.denominator
-    }
-  } by {
-    spec n = other.width / @widths.step
-    spec d = other.height / @heights.step
-    prove unit.numerator * d == n * unit.denominator
-    ratio.is_multiple_of_lowest(unit.numerator, unit.denominator, n, d)
-    prove n / unit.numerator <= times
-  }
-
-  columns = times * unit.numerator
-  rows = times * unit.denominator
-  if columns < @widths.first or rows < @heights.first { return none }
-  Frame(columns * @widths.step, rows * @heights.step)
+  Frame(counts.numerator * @widths.step, counts.denominator * @heights.step)
 }
 
-spec fn Window.has_shape_in_steps(self, frame: Frame, shape: Ratio) -> Bool {
-  frame.width / @widths.step * shape.denominator == frame.height / @heights.step * shape.numerator
+// The frames of one shape are the multiples of its lowest terms.
+fn Window.largest(self, shape: Ratio) -> Ratio? {
+  claim if result is some(counts) { @has_counts(counts) and counts.has_value_of(shape) }
+  claim every other: Ratio {
+    if @has_counts(other) and other.has_value_of(shape) {
+      result is some(counts)
+        and other.numerator <= counts.numerator
+        and other.denominator <= counts.denominator
+    }
+  }
+
+  unit = shape.reduced()
+  times = min(@widths.last / unit.numerator, @heights.last / unit.denominator)
+  prove every other: Ratio {
+    if @has_counts(other) and other.has_value_of(shape) {
+      other.numerator <= times * unit.numerator and other.denominator <= times * unit.denominator
+    }
+  } by {
+    prove unit.numerator * other.denominator == other.numerator * unit.denominator
+    ratio.is_multiple_of_lowest(
+      unit.numerator, unit.denominator, other.numerator, other.denominator,
+    )
+    prove other.numerator / unit.numerator <= times
+  }
+
+  across = times * unit.numerator
+  down = times * unit.denominator
+  if across < @widths.first or down < @heights.first { none } else { Ratio(across, down) }
+}
+
+// Goes up through the shapes in order, and passes over those whose frames are all too small.
+fn Window.next_counts(self, shape: Ratio) -> Ratio? {
+  claim if result is some(counts) { @has_counts(counts) and shape.is_below(counts) }
+  claim every other: Ratio {
+    if @has_counts(other) and shape.is_below(other) {
+      result is some(counts) and not other.is_below(counts)
+    }
+  }
+
+  // Without this test, a search that finds nothing could try billions of shapes.
+  if @is_empty() or not shape.is_below(Ratio(@widths.last, @heights.first)) { return none }
+
+  var passed = shape
+  loop {
+    invariant not passed.is_below(shape)
+    invariant every other: Ratio {
+      if @has_counts(other) and shape.is_below(other) { passed.is_below(other) }
+    }
+
+    next = passed.next_above(@widths.last, @heights.last)
+      else panic("the window's widest frame is still ahead")
+    proof ratio.order_is_transitive(shape, passed, next)
+    prove every other: Ratio {
+      if @has_counts(other) and shape.is_below(other) { not other.is_below(next) }
+    }
+
+    if @largest(next) is some(counts) {
+      proof ratio.order_is_transitive(counts, next, shape)
+      proof ratio.order_is_transitive(shape, next, counts)
+      prove every other: Ratio {
+        if not other.is_below(next) { not other.is_below(counts) }
+      } by {
+        ratio.order_is_transitive(counts, next, other)
+      }
+
+      return counts
+    }
+
+    passed = next
+  }
+}
+
+spec fn Window.has_counts(self, counts: Ratio) -> Bool {
+  @widths.first <= counts.numerator <= @widths.last
+    and @heights.first <= counts.denominator <= @heights.last
+}
+
+spec fn Window.counts(self, frame: Frame) -> Ratio {
+  Ratio(max(frame.width / @widths.step, 1), max(frame.height / @heights.step, 1))
+}
+
+// Counting in steps doesn't change how a frame's shape compares with another.
+proof fn steps_keep_order(window: Window, shape: Ratio) {
+  claim every frame: Frame {
+    if window.has(frame) {
+      window.has_counts(window.counts(frame))
+        and frame.width * shape.denominator - frame.height * shape.numerator
+          == window.counts(frame).numerator * (shape.denominator * window.widths.step)
+            - window.counts(frame).denominator * (shape.numerator * window.heights.step)
+    }
+  }
 }
