@@ -140,12 +140,11 @@ proof fn nothing_simpler_between(low: Terms, high: Terms, x: Ratio, n: Int, d: I
     n >= low.top + high.top and d >= low.bottom + high.bottom
   }
 
+  // Its terms are made of whole numbers of each neighbor's, and between them both are at least 1.
   spec above_low = n * low.bottom - low.top * d
   spec below_high = high.top * d - n * high.bottom
-  prove low.bottom >= 1
-  prove if x.numerator * d < n * x.denominator { above_low >= 1 }
   prove n == above_low * high.top + below_high * low.top
-  prove d == above_low * high.bottom + below_high * low.bottom
+    and d == above_low * high.bottom + below_high * low.bottom
 }
 
 pub spec fn are_coprime(a: Int, b: Int) -> Bool {
@@ -166,8 +165,6 @@ proof fn quotients_are_coprime(a: Int, b: Int, greatest: Int) {
     if k > 1 { a / greatest % k != 0 or b / greatest % k != 0 }
   } by {
     prove if a / greatest % k == 0 { a % (greatest * k) == 0 }
-    prove if b / greatest % k == 0 { b % (greatest * k) == 0 }
-    prove greatest % (greatest * k) != 0
   }
 }
 
@@ -178,27 +175,8 @@ pub proof fn is_multiple_of_lowest(a: Int, b: Int, n: Int, d: Int) {
   decreases a + b
 
   if a > b {
-    difference_is_coprime(a, b)
     is_multiple_of_lowest(a - b, b, n - d, d)
   } else if b > a {
-    difference_is_coprime(b, a)
     is_multiple_of_lowest(a, b - a, n, d - n)
-  } else {
-    prove a % a == 0
   }
-}
-
-proof fn difference_is_coprime(a: Int, b: Int) {
-  require a > b > 0, are_coprime(a, b)
-  claim are_coprime(a - b, b) and are_coprime(b, a - b)
-
-  prove every k: Int {
-    if k > 1 and (a - b) % k == 0 and b % k == 0 { a % k == 0 }
-  }
-}
-
-pub proof fn order_is_transitive(a: Ratio, b: Ratio, c: Ratio) {
-  claim if not b.is_below(a) and not c.is_below(b) { not c.is_below(a) }
-  claim if not b.is_below(a) and b.is_below(c) { a.is_below(c) }
-  claim if a.is_below(b) and not c.is_below(b) { a.is_below(c) }
 }

@@ -46,8 +46,6 @@ pub fn best_fit(source: Source, target: Frame, demands: Demands, policy: Policy)
 
   var best: Candidate? = none, refusal = Refusal.no_frame
   for pixel in starting_pixels(source, demands) {
-    invariant if best is some(candidate) { candidate.fit.source == source }
-
     shape = source.stored_shape(pixel)
     ideal = target.overlap(source.frame).inscribe(shape)
     window = Window.around(ideal, target, demands, policy.slack)

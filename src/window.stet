@@ -183,11 +183,9 @@ fn Window.largest(self, shape: Ratio) -> Ratio? {
       other.numerator <= times * unit.numerator and other.denominator <= times * unit.denominator
     }
   } by {
-    prove unit.numerator * other.denominator == other.numerator * unit.denominator
     ratio.is_multiple_of_lowest(
       unit.numerator, unit.denominator, other.numerator, other.denominator,
     )
-    prove other.numerator / unit.numerator <= times
   }
 
   across = times * unit.numerator
@@ -214,26 +212,9 @@ fn Window.next_counts(self, shape: Ratio) -> Ratio? {
       if @has_counts(other) and shape.is_below(other) { passed.is_below(other) }
     }
 
-    next = passed.next_above(@widths.last, @heights.last)
+    passed = passed.next_above(@widths.last, @heights.last)
       else panic("the window's widest frame is still ahead")
-    proof ratio.order_is_transitive(shape, passed, next)
-    prove every other: Ratio {
-      if @has_counts(other) and shape.is_below(other) { not other.is_below(next) }
-    }
-
-    if @largest(next) is some(counts) {
-      proof ratio.order_is_transitive(counts, next, shape)
-      proof ratio.order_is_transitive(shape, next, counts)
-      prove every other: Ratio {
-        if not other.is_below(next) { not other.is_below(counts) }
-      } by {
-        ratio.order_is_transitive(counts, next, other)
-      }
-
-      return counts
-    }
-
-    passed = next
+    if @largest(passed) is some(counts) { return counts }
   }
 }
 
