@@ -1,0 +1,24 @@
+import ./device { Demands, Device }
+import ./ladder { Request, Target }
+import ./solver { Policy }
+import ./window { Percent }
+
+test "numbers of any size in range make a ladder and a table" (
+  source: Source,
+  frame: Frame,
+  demands: (Demands, Demands),
+  slack: Percent,
+  shares_sizes: Bool,
+) {
+  devices = [Device { name: "a", demands: demands.0 }, Device { name: "b", demands: demands.1 }]
+  policy = Policy { slack, methods: [:pixel, :crop, :pad] }
+  targets = [Target { name: "box", frame }]
+  rungs = ladder.build(Request { source, targets, devices, policy, shares_sizes })
+  text = render(source, rungs)
+
+  // A device is either served or named as unserved, and never both.
+  for device in devices {
+    is_served = rungs[0].offers.any(offer => offer.devices.has(device))
+    expect is_served != text.contains("box doesn't serve {device.name}")
+  }
+}

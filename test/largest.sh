@@ -1,0 +1,21 @@
+#!/bin/sh
+# Runs the built program, $PROGRAM, on the largest numbers and on a very long command line.
+set -eu
+
+"$PROGRAM" 65535x65534 --pixel 65533:65535 --protect 1x1 --slack 0 \
+  -t 65535p -t 65535x60001 -d fine -d coarse:mod=4096 -d flexible:mod=2,pixels=any > out
+grep -q '^65535p .* flexible$' out
+
+# No frame suits this one, so the search has to try millions of them.
+code=0
+"$PROGRAM" 65535x65534 -t 65535p -d even:mod=2 --allow crop > out 2> err || code=$?
+test "$code" = 1
+grep -q "doesn't serve even" out
+
+targets=$(seq -f '--target=%gp' 200 20 4180)
+devices=$(for n in $(seq 200); do echo "--device=d$n:mod=$((n % 32 + 1)),pixels=$n"; done)
+for sharing in "" --share; do
+  "$PROGRAM" 7680x4182 $targets $devices $sharing > out
+  grep -q '^200p ' out
+  test "$(grep -c "doesn't serve" out)" = 0
+done
