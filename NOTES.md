@@ -18,4 +18,27 @@
 3. No picture is enlarged.
 4. No crop cuts into the protected area.
 5. No picture is squashed or stretched by more than half a pixel.
-6. An exact size near the target is never missed, and otherwise the compromise is the smallest.
+6. Unless sizes are shared, a device gets an exact size if there is one near the target, and
+   otherwise the smallest compromise.
+
+## Other rules
+- Targets, `max` and the slack all count stored pixels, and the slack is measured from the ideal
+  size: the largest of the right shape that fits both the target and the source.
+- So a target above the source gets the source's size. Targets with the same outcome share rows.
+- A size goes further below than the slack if a side needs that to reach a multiple. With `--share`,
+  that's the multiple that the devices have in common.
+- A frame may pass the ideal size, up to the next multiple, but never the target. With bars, it may
+  be larger than the source.
+- A device's `max` doesn't shrink a target. If it's beyond the slack, the device isn't served there.
+- The smallest compromise is the frame nearest in shape that an allowed method suits, and the larger
+  of two as near. `--allow`'s order only chooses among the methods for that frame.
+- Sizes are sought in square pixels, and in the source's own if the device takes them. The nearer
+  shape wins, unless its kind of pixel loses more lines than the slack allows.
+- A new pixel shape is the nearest fraction that the device takes. It's refused if the picture would
+  be more than half a pixel out.
+- Crops and bars are whole pixels, on one pair of sides, and may be odd. They're centered, with an
+  odd pixel at the right or the bottom, and a crop moves aside only to clear the protected area.
+- `--share` takes the devices in order, and puts each with the first group that still has a size. So
+  it may not find the fewest sizes. A device with no size of its own joins no group.
+- A target's sizes are printed largest first. Percentages are rounded up, so none shows as 0.
+- Device names have to differ, and have no colon, comma, `=` or control character.
