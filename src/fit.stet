@@ -27,6 +27,14 @@ pub type Fit {
       and @kept.size == @source.frame
       and @picture.size == @frame
   }
+  // The table names one compromise, so a size has to have that one and no other.
+  claim if @compromise is :rounding { skew(@source.frame, @source.pixel, @frame, @pixel) != 0 }
+  claim (@compromise is :crop) == (@kept.size != @source.frame)
+  claim (@compromise is :padding) == (@picture.size != @frame)
+  claim (@compromise is :new_pixel(_)) == not is_usual(@pixel, @source)
+  claim if @compromise is :new_pixel(usual) { is_usual(usual, @source) }
+  // A crop or bars are on just one pair of sides, which is all that the table shows.
+  claim spans(@kept, @source.frame) and spans(@picture, @frame)
   // No picture is enlarged.
   claim @picture.size.width <= @kept.size.width and @picture.size.height <= @kept.size.height
   // No crop cuts into the protected area.
@@ -35,6 +43,15 @@ pub type Fit {
   claim covers(Area { size: @source.frame }, @kept) and covers(Area { size: @frame }, @picture)
   // No picture is squashed or stretched by more than half a pixel.
   claim is_within_half_a_pixel(@kept.size, @source.pixel, @picture.size, @pixel)
+
+// Square pixels and the source's own aren't a compromise.
+pub spec fn is_usual(pixel: PixelShape, source: Source) -> Bool {
+  pixel == Ratio(1, 1) or pixel == source.pixel
+}
+
+pub spec fn spans(area: Area, frame: Frame) -> Bool {
+  area.size.width == frame.width or area.size.height == frame.height
+}
 
 pub spec fn covers(outer: Area, inner: Area) -> Bool {
   outer.left <= inner.left
@@ -65,6 +82,7 @@ pub spec fn is_within_half_a_pixel(
 pub fn Fit.exact(source: Source, frame: Frame, pixel: PixelShape) -> Fit {
   require frame.displayed_shape(pixel).has_value_of(source.displayed_shape())
   require frame.fits_in(source.frame)
+  proved require is_usual(pixel, source)
 
   kept = Area { size: source.frame }
   Fit { source, frame, pixel, kept, picture: Area { size: frame }, compromise: :exact }
@@ -73,9 +91,11 @@ pub fn Fit.exact(source: Source, frame: Frame, pixel: PixelShape) -> Fit {
 // Scales the whole source until it touches two sides of the frame. Returns none if that would
 // enlarge it, or leave less than half a pixel of it.
 pub fn Fit.padded(source: Source, frame: Frame, pixel: PixelShape) -> Fit? {
+  proved require is_usual(pixel, source)
+
   size = try largest_inside(frame, pixel, source.displayed_shape())
   if not size.fits_in(source.frame) { return none }
-  compromise: Compromise = if size == frame { :rounding } else { :padding }
+  compromise = if size == frame { unaltered(source, frame, pixel) } else { :padding }
   kept = Area { size: source.frame }
   Fit { source, frame, pixel, kept, picture: frame.center(size), compromise }
 }
@@ -83,9 +103,11 @@ pub fn Fit.padded(source: Source, frame: Frame, pixel: PixelShape) -> Fit? {
 // Cuts the source to the frame's shape, and fills the frame. Returns none if that would enlarge it,
 // or cut into its protected area.
 pub fn Fit.cropped(source: Source, frame: Frame, pixel: PixelShape) -> Fit? {
+  proved require is_usual(pixel, source)
+
   if not can_fill(source, frame, pixel) { return none }
   size = try largest_inside(source.frame, source.pixel, frame.displayed_shape(pixel))
-  compromise: Compromise = if size == source.frame { :rounding } else { :crop }
+  compromise = if size == source.frame { unaltered(source, frame, pixel) } else { :crop }
   kept = try source.keep(size)
   Fit { source, frame, pixel, kept, picture: Area { size: frame }, compromise }
 }
@@ -93,6 +115,8 @@ pub fn Fit.cropped(source: Source, frame: Frame, pixel: PixelShape) -> Fit? {
 // Scales the whole source to fill the frame, and restores its shape by changing the pixel's, to
 // terms of at most `limit`. Returns none if that would enlarge it, or no such pixel is near enough.
 pub fn Fit.reshaped(source: Source, frame: Frame, from: PixelShape, limit: Pixels) -> Fit? {
+  proved require is_usual(from, source)
+
   if not frame.fits_in(source.frame) { return none }
 
   shape = source.displayed_shape()
@@ -103,16 +127,18 @@ pub fn Fit.reshaped(source: Source, frame: Frame, from: PixelShape, limit: Pixel
   if 2 * error.abs() > tolerance { return none }
 
   is_new = pixel != geometry.square and pixel != source.pixel
-  compromise: Compromise = if is_new {
-    :new_pixel(from)
-  } else if error == 0 {
+  compromise: Compromise = if is_new { :new_pixel(from) } else { unaltered(source, frame, pixel) }
+  kept = Area { size: source.frame }
+  Fit { source, frame, pixel, kept, picture: Area { size: frame }, compromise }
+}
+
+// Names a size that has no crop, no bars and no new pixel shape.
+fn unaltered(source: Source, frame: Frame, pixel: PixelShape) -> Compromise {
+  if frame.displayed_shape(pixel).has_value_of(source.displayed_shape()) {
     :exact
   } else {
     :rounding
   }
-
-  kept = Area { size: source.frame }
-  Fit { source, frame, pixel, kept, picture: Area { size: frame }, compromise }
 }
 
 // Whether the source, scaled until it covers the frame, has a pixel for each of the frame's.

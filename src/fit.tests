@@ -12,6 +12,13 @@ test "a frame that needs less than half a pixel of bar gets none, and isn't exac
   expect padded(hd, Frame(853, 480))?.compromise == :rounding
 }
 
+test "a frame of just the right shape is exact, whichever method is tried" {
+  frame = Frame(1280, 720)
+  expect padded(hd, frame)?.compromise == :exact
+  expect Fit.cropped(hd, frame, geometry.square)?.compromise == :exact
+  expect reshaped(frame, 65_535)?.compromise == :exact
+}
+
 test "padding neither enlarges a picture nor loses it" {
   expect padded(hd, Frame(1936, 1088)) is none
   expect padded(Source(Frame(1000, 1)), Frame(16, 16)) is none

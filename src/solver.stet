@@ -1,6 +1,6 @@
 // Chooses the best size for one target and one set of demands.
 import ./device { Demands }
-import ./fit { Fit }
+import ./fit { Fit, is_usual }
 import ./geometry { Frame, Nearness, PixelShape }
 import ./ratio { Ratio }
 import ./source { Source }
@@ -63,6 +63,7 @@ pub fn best_fit(source: Source, target: Frame, demands: Demands, policy: Policy)
 
 // A search that starts from one kind of pixel.
 type Search { source: Source, pixel: PixelShape, demands: Demands, methods: [Method] }
+  claim is_usual(@pixel, @source)
 
 fn Search.run(self, window: Window) -> Fit? {
   claim if result is some(fit) { fit.source == @source }
