@@ -2,7 +2,7 @@
 import ./device { Demands, Device }
 import ./fit { Fit }
 import ./geometry { Frame }
-import ./solver { Policy, Refusal }
+import ./solver { Policy, Refusal, meets_limits }
 import ./source { Source }
 
 // A size has to fit in `frame`. `name` is how the engineer wrote it.
@@ -37,14 +37,6 @@ pub spec fn is_true_offer(request: Request, offer: Offer) -> Bool {
     and every device in request.devices {
       if meets_limits(offer.fit, device.demands) { offer.devices.has(device) }
     }
-}
-
-pub spec fn meets_limits(fit: Fit, demands: Demands) -> Bool {
-  fit.frame.width % demands.width_step == 0
-    and fit.frame.height % demands.height_step == 0
-    and fit.frame.width <= demands.max_frame.width
-    and fit.frame.height <= demands.max_frame.height
-    and max(fit.pixel.numerator, fit.pixel.denominator) <= demands.max_pixel_term
 }
 
 fn plays(device: Device, fit: Fit) -> Bool { device.demands.accept(fit.frame, fit.pixel) }

@@ -42,7 +42,9 @@ fn starting_pixels(source: Source, demands: Demands) -> List<PixelShape> {
 }
 
 pub fn best_fit(source: Source, target: Frame, demands: Demands, policy: Policy) -> Fit {
-  claim if succeeds { result.source == source }
+  claim if succeeds {
+    is_size_for(result, source, target, policy) and meets_limits(result, demands)
+  }
 
   var best: Candidate? = none, refusal = Refusal.no_frame
   for pixel in starting_pixels(source, demands) {
@@ -61,12 +63,41 @@ pub fn best_fit(source: Source, target: Frame, demands: Demands, policy: Policy)
   best?.fit else fail refusal
 }
 
+pub spec fn meets_limits(fit: Fit, demands: Demands) -> Bool {
+  fit.frame.width % demands.width_step == 0
+    and fit.frame.height % demands.height_step == 0
+    and fit.frame.width <= demands.max_frame.width
+    and fit.frame.height <= demands.max_frame.height
+    and max(fit.pixel.numerator, fit.pixel.denominator) <= demands.max_pixel_term
+}
+
+pub spec fn is_size_for(fit: Fit, source: Source, target: Frame, policy: Policy) -> Bool {
+  fit.source == source
+    and fit.frame.width <= target.width
+    and fit.frame.height <= target.height
+    and is_allowed(fit, policy.methods)
+}
+
+spec fn is_allowed(fit: Fit, methods: [Method]) -> Bool {
+  match fit.compromise {
+    :exact => true
+    :rounding => not methods.is_empty()
+    :new_pixel(_) => methods.has(:pixel)
+    :crop => methods.has(:crop)
+    :padding => methods.has(:pad)
+  }
+}
+
 // A search that starts from one kind of pixel.
 type Search { source: Source, pixel: PixelShape, demands: Demands, methods: [Method] }
-  claim is_usual(@pixel, @source)
+  claim is_usual(@pixel, @source) and @demands.accept_pixel(@pixel)
+
+spec fn Search.allows(self, fit: Fit) -> Bool {
+  fit.source == @source and @demands.accept_pixel(fit.pixel) and is_allowed(fit, @methods)
+}
 
 fn Search.run(self, window: Window) -> Fit? {
-  claim if result is some(fit) { fit.source == @source }
+  claim if result is some(fit) { window.has(fit.frame) and @allows(fit) }
 
   shape = @source.stored_shape(@pixel)
   unenlarged = window.no_wider_than(@source.frame.width).no_taller_than(@source.frame.height)
@@ -77,7 +108,7 @@ fn Search.run(self, window: Window) -> Fit? {
 }
 
 fn Search.place_in(self, frame: Frame) -> Fit? {
-  claim if result is some(fit) { fit.source == @source }
+  claim if result is some(fit) { fit.frame == frame and @allows(fit) }
 
   for method in @methods {
     fit = match method {

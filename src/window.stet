@@ -30,6 +30,12 @@ pub type Window { widths: Span, heights: Span }
 
 // Returns the frames that are near the ideal size, fit in the target and meet the demands.
 pub fn Window.around(ideal: Extent, target: Frame, demands: Demands, slack: Percent) -> Window {
+  claim every frame: Frame {
+    if result.has(frame) {
+      frame.fits_in(target) and demands.accept(frame, geometry.square)
+    }
+  }
+
   limit = target.overlap(demands.max_frame)
   scale = least_scale(ideal, demands, slack)
   Window {
@@ -87,6 +93,9 @@ pub fn Window.exact(self, shape: Ratio) -> Frame? {
 pub fn Window.first_by_nearness<T>(self, shape: Ratio, attempt: fn(Frame) -> T?) -> T? {
   var wider = @nearest(shape, :wider), narrower = @nearest(shape, :narrower)
   loop {
+    invariant if wider is some(next) { @has(next) }
+    invariant if narrower is some(next) { @has(next) }
+
     if wider is some(frame) and not (narrower is some(other) and is_better(other, frame, shape)) {
       if attempt(frame) is some(found) { return found }
       wider = @after(frame, :wider)
@@ -106,6 +115,8 @@ type Side = wider | narrower
 
 // Returns the next smaller frame of the same shape, or else the next shape out.
 fn Window.after(self, frame: Frame, side: Side) -> Frame? {
+  claim if result is some(next) { @has(next) }
+
   @no_wider_than(frame.width - 1).exact(frame.shape()) else @nearest(frame.shape(), side)
 }
 
