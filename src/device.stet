@@ -1,5 +1,6 @@
 // What a device demands of the video that it plays.
 import ./geometry { Frame, PixelShape, Pixels }
+import ./ratio
 
 pub data Device { name: Text, demands: Demands }
 
@@ -25,6 +26,11 @@ pub fn Demands.accept(self, frame: Frame, pixel: PixelShape) -> Bool {
 // Returns demands that accept just what both of these do, or none if no frame is a multiple of
 // both.
 pub fn Demands.combined(self, other: Demands) -> Demands? {
+  claim every frame: Frame, pixel: PixelShape {
+    (result is some(both) and both.accept(frame, pixel))
+      == (@accept(frame, pixel) and other.accept(frame, pixel))
+  }
+
   Demands {
     width_step: try common_multiple(@width_step, other.width_step),
     height_step: try common_multiple(@height_step, other.height_step),
@@ -33,4 +39,39 @@ pub fn Demands.combined(self, other: Demands) -> Demands? {
   }
 }
 
-fn common_multiple(a: Pixels, b: Pixels) -> Pixels? { Pixels.of(a / a.gcd(b) * b) }
+fn common_multiple(a: Pixels, b: Pixels) -> Pixels? {
+  claim every n: Pixels {
+    (result is some(step) and n % step == 0) == (n % a == 0 and n % b == 0)
+  }
+
+  divisor = a.gcd(b)
+  proof ratio.quotients_are_coprime(a, b, divisor)
+  prove every n: Pixels { (n % (a / divisor * b) == 0) == (n % a == 0 and n % b == 0) } by {
+    is_least_common_multiple(a / divisor, b / divisor, divisor, n)
+  }
+
+  Pixels.of(a / divisor * b)
+}
+
+proof fn is_least_common_multiple(x: Int, y: Int, divisor: Int, n: Int) {
+  require x > 0, y > 0, divisor > 0, n > 0, ratio.are_coprime(x, y)
+
+  spec a = x * divisor
+  spec b = y * divisor
+  claim (n % (x * b) == 0) == (n % a == 0 and n % b == 0)
+
+  if n % (x * b) == 0 {
+    divides(a, n / (x * b) * y, n)
+    divides(b, n / (x * b) * x, n)
+  } else if n % a == 0 and n % b == 0 {
+    // Both quotients times their divisors make n, so n / b to n / a is the fraction x to y.
+    prove x * (n / a) * divisor == n and n / b * y * divisor == n
+    ratio.is_multiple_of_lowest(x, y, n / b, n / a)
+    divides(x * b, n / b / x, n)
+  }
+}
+
+proof fn divides(factor: Int, times: Int, n: Int) {
+  require factor > 0, n == factor * times
+  claim n % factor == 0
+}

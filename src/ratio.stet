@@ -153,7 +153,7 @@ pub spec fn are_coprime(a: Int, b: Int) -> Bool {
   }
 }
 
-proof fn quotients_are_coprime(a: Int, b: Int, greatest: Int) {
+pub proof fn quotients_are_coprime(a: Int, b: Int, greatest: Int) {
   require a > 0, b > 0, greatest > 0, a % greatest == 0, b % greatest == 0
   require every d: Int {
     if d > 0 and a % d == 0 and b % d == 0 { greatest % d == 0 }
