@@ -2,7 +2,7 @@
 import ./device { Demands, Device }
 import ./fit { Fit }
 import ./geometry { Frame }
-import ./solver { Policy, Refusal, meets_limits }
+import ./solver { Policy, Refusal, is_size_for, meets_limits }
 import ./source { Source }
 
 // A size has to fit in `frame`. `name` is how the engineer wrote it.
@@ -23,19 +23,33 @@ pub data Rung { target: Target, offers: List<Offer>, unserved: List<Unserved> }
 pub fn build(request: Request) -> List<Rung> {
   claim result.map(rung => rung.target) == request.targets
 
-  // Every size is a fit of this source, and lists just the devices whose limits it meets.
   claim every rung in result {
-    every offer in rung.offers { is_true_offer(request, offer) }
+    every offer in rung.offers { is_true_offer(request, rung.target, offer) }
   }
+
+  claim every rung in result { accounts_for_devices(request, rung) }
 
   request.targets.map(target => build_rung(request, target))
 }
 
-pub spec fn is_true_offer(request: Request, offer: Offer) -> Bool {
-  offer.fit.source == request.source
-    and (every device in offer.devices { meets_limits(offer.fit, device.demands) })
+// The size fits in its target, and lists just the devices whose limits it meets: one or more.
+pub spec fn is_true_offer(request: Request, target: Target, offer: Offer) -> Bool {
+  is_size_for(offer.fit, request.source, target.frame, request.policy)
+    and not offer.devices.is_empty()
+    and (every device in offer.devices {
+      request.devices.has(device) and meets_limits(offer.fit, device.demands)
+    })
     and every device in request.devices {
       if meets_limits(offer.fit, device.demands) { offer.devices.has(device) }
+    }
+}
+
+// Each device is either listed for a size or named as unserved, and never both.
+pub spec fn accounts_for_devices(request: Request, rung: Rung) -> Bool {
+  (every entry in rung.unserved { request.devices.has(entry.device) })
+    and every device in request.devices {
+      (any offer in rung.offers { offer.devices.has(device) })
+        != (any entry in rung.unserved { entry.device == device })
     }
 }
 
@@ -43,15 +57,40 @@ fn plays(device: Device, fit: Fit) -> Bool { device.demands.accept(fit.frame, fi
 
 // A size, and the demands that it was chosen for.
 type Choice { demands: Demands, fit: Fit }
+  claim meets_limits(@fit, @demands)
+
+// Whether the choice's demands include these, so that any size chosen for it will meet them.
+spec fn Choice.includes(self, demands: Demands) -> Bool {
+  opaque
+
+  claim if result { meets_limits(@fit, demands) }
+
+  every fit: Fit {
+    if meets_limits(fit, @demands) { meets_limits(fit, demands) }
+  }
+}
+
+spec fn are_choices_for(choices: [Choice], request: Request, target: Target) -> Bool {
+  every choice in choices {
+    is_size_for(choice.fit, request.source, target.frame, request.policy)
+      and any device in request.devices { choice.includes(device.demands) }
+  }
+}
 
 // Each device has a size chosen for it, and is also listed for the other sizes that it can play.
 fn build_rung(request: Request, target: Target) -> Rung {
   claim result.target == target
-  claim every offer in result.offers { is_true_offer(request, offer) }
+  claim every offer in result.offers { is_true_offer(request, target, offer) }
+  claim accounts_for_devices(request, result)
 
   var choices = List<Choice>(), unserved = List<Unserved>()
-  for device in request.devices {
-    invariant every choice in choices { choice.fit.source == request.source }
+  for at, device in request.devices {
+    invariant are_choices_for(choices, request, target)
+    invariant every entry in unserved { request.devices.has(entry.device) }
+    invariant every done in request.devices[..at] {
+      (any choice in choices { choice.includes(done.demands) })
+        or any entry in unserved { entry.device == done }
+    }
 
     choice = choose(request, target, device.demands) catch e {
       unserved.push(Unserved { device, refusal: e })
@@ -63,15 +102,36 @@ fn build_rung(request: Request, target: Target) -> Rung {
   }
 
   var fits = List<Fit>()
-  for choice in choices {
-    invariant every fit in fits { fit.source == request.source }
+  for at, choice in choices {
+    invariant every fit in fits {
+      any made in choices { made.fit == fit }
+    }
+
+    invariant every done in choices[..at] { fits.has(done.fit) }
 
     fits.push_unique(choice.fit)
   }
 
   fits.sort_by(fit => -fit.frame.area())
+  prove every choice in choices { fits.has(choice.fit) }
+  prove every device in request.devices {
+    (any fit in fits { plays(device, fit) }) or any entry in unserved { entry.device == device }
+  }
+
   unserved.retain(entry => not fits.any(fit => plays(entry.device, fit)))
   offers = fits.map(fit => Offer { fit, devices: request.devices.filter(each => plays(each, fit)) })
+  prove every device in request.devices {
+    (any fit in fits { plays(device, fit) }) != any entry in unserved { entry.device == device }
+  }
+
+  prove every device in request.devices {
+    every i, fit in fits { offers[i].devices.has(device) == plays(device, fit) }
+  }
+
+  prove every device in request.devices {
+    (any fit in fits { plays(device, fit) }) == any offer in offers { offer.devices.has(device) }
+  }
+
   Rung { target, offers, unserved }
 }
 
@@ -81,13 +141,38 @@ fn choose(request: Request, target: Target, demands: Demands) -> Choice {
 
 // Adds the demands to the first choice that still has a size with them. Returns false if none does.
 fn join(edit choices: List<Choice>, request: Request, target: Target, demands: Demands) -> Bool {
-  claim if (every choice in old choices { choice.fit.source == request.source }) {
-    every choice in choices { choice.fit.source == request.source }
+  claim if are_choices_for(old choices, request, target) {
+    are_choices_for(choices, request, target)
   }
 
-  for edit choice in choices {
+  claim if result {
+    any choice in choices { choice.includes(demands) }
+  }
+
+  // No device loses its size when another joins it.
+  claim every earlier: Demands {
+    if (any choice in old choices { choice.includes(earlier) }) {
+      any choice in choices { choice.includes(earlier) }
+    }
+  }
+
+  for at, edit choice in choices {
+    invariant choices == old choices
+
     both = choice.demands.combined(demands) else continue
     choice = choose(request, target, both) catch Refusal(_) { continue }
+    prove choice.includes(demands)
+    prove every earlier: Demands {
+      if (old choices)[at].includes(earlier) { choice.includes(earlier) }
+    }
+
+    prove choices == (old choices).with_item_at(at, choice)
+    prove every i, before in old choices {
+      every earlier: Demands {
+        if before.includes(earlier) { choices[i].includes(earlier) }
+      }
+    }
+
     return true
   }
 
