@@ -28,6 +28,8 @@ pub fn build(request: Request) -> List<Rung> {
   }
 
   claim every rung in result { accounts_for_devices(request, rung) }
+  claim every rung in result { follows_solver(request, rung) }
+  claim every rung in result { is_in_order(rung.offers) }
 
   request.targets.map(target => build_rung(request, target))
 }
@@ -51,6 +53,34 @@ pub spec fn accounts_for_devices(request: Request, rung: Rung) -> Bool {
       (any offer in rung.offers { offer.devices.has(device) })
         != (any entry in rung.unserved { entry.device == device })
     }
+}
+
+// A device is unserved only for the solver's reason. Without sharing, it gets the solver's size.
+pub spec fn follows_solver(request: Request, rung: Rung) -> Bool {
+  (every entry in rung.unserved { is_refused(request, rung.target, entry) })
+    and every device in request.devices {
+      if not request.shares_sizes
+          and solver.best_fit(
+            request.source, rung.target.frame, device.demands, request.policy,
+          ) returns best {
+        any offer in rung.offers { offer.fit == best }
+      }
+    }
+}
+
+spec fn is_refused(request: Request, target: Target, entry: Unserved) -> Bool {
+  solver.best_fit(request.source, target.frame, entry.device.demands, request.policy) fails reason
+    and reason == entry.refusal
+}
+
+// The largest size comes first, and none is repeated.
+pub spec fn is_in_order(offers: [Offer]) -> Bool {
+  every later, offer in offers {
+    every earlier in 0..later {
+      offers[earlier].fit != offer.fit
+        and offers[earlier].fit.frame.area() >= offer.fit.frame.area()
+    }
+  }
 }
 
 fn plays(device: Device, fit: Fit) -> Bool { device.demands.accept(fit.frame, fit.pixel) }
@@ -82,11 +112,25 @@ fn build_rung(request: Request, target: Target) -> Rung {
   claim result.target == target
   claim every offer in result.offers { is_true_offer(request, target, offer) }
   claim accounts_for_devices(request, result)
+  claim follows_solver(request, result)
+  claim is_in_order(result.offers)
 
   var choices = List<Choice>(), unserved = List<Unserved>()
   for at, device in request.devices {
     invariant are_choices_for(choices, request, target)
-    invariant every entry in unserved { request.devices.has(entry.device) }
+    invariant every entry in unserved {
+      request.devices.has(entry.device) and is_refused(request, target, entry)
+    }
+
+    invariant every done in request.devices[..at] {
+      if not request.shares_sizes
+          and solver.best_fit(
+            request.source, target.frame, done.demands, request.policy,
+          ) returns best {
+        any choice in choices { choice.fit == best }
+      }
+    }
+
     invariant every done in request.devices[..at] {
       (any choice in choices { choice.includes(done.demands) })
         or any entry in unserved { entry.device == done }
@@ -108,6 +152,7 @@ fn build_rung(request: Request, target: Target) -> Rung {
     }
 
     invariant every done in choices[..at] { fits.has(done.fit) }
+    invariant every i, fit in fits { not fits[..i].has(fit) }
 
     fits.push_unique(choice.fit)
   }
@@ -181,6 +226,13 @@ fn join(edit choices: List<Choice>, request: Request, target: Target, demands: D
 
 // Returns whether every target has a size, and every device has one at some target.
 pub fn is_complete(rungs: [Rung], devices: [Device]) -> Bool {
+  claim result
+    == ((every rung in rungs { rung.offers.size > 0 }) and every device in devices {
+      any rung in rungs {
+        any offer in rung.offers { offer.devices.has(device) }
+      }
+    })
+
   rungs.all(rung => not rung.offers.is_empty())
     and devices.all(device => rungs.any(rung => rung.serves(device)))
 }
