@@ -1,6 +1,6 @@
 // Writes a ladder out as a table.
 import unicode
-import ./fit { Fit }
+import ./fit { Fit, is_usual, skew }
 import ./geometry { Area, Frame }
 import ./ladder { Offer, Rung }
 import ./ratio { Ratio }
@@ -45,13 +45,67 @@ fn heading(source: Source) -> Text {
   "Source: {source.frame} with {source.pixel} pixels, displayed as {shape}"
 }
 
+// These say what the cells mean, from a size's measurements and not from what the Fit calls it.
+spec fn is_true_row(cells: [Text], offer: Offer) -> Bool {
+  fit = offer.fit
+  cells.size == 6
+    and cells[1] == "{fit.frame.width}x{fit.frame.height}"
+    and cells[2] == "{fit.pixel.numerator}:{fit.pixel.denominator}"
+    and is_true_compromise(cells[3], fit)
+    and (cells[4] == "none") == is_undistorted(fit)
+    and cells[5] == offer.devices.map(device => device.name).join(",")
+}
+
+spec fn is_undistorted(fit: Fit) -> Bool {
+  skew(fit.kept.size, fit.source.pixel, fit.picture.size, fit.pixel) == 0
+}
+
+spec fn is_true_compromise(cell: Str, fit: Fit) -> Bool {
+  is_cropped = fit.kept.size != fit.source.frame
+  has_bars = fit.picture.size != fit.frame
+  has_new_pixel = not is_usual(fit.pixel, fit.source)
+  is_unaltered = not (is_cropped or has_bars or has_new_pixel)
+  (cell == "exact") == (is_unaltered and is_undistorted(fit))
+    and (cell == "rounding") == (is_unaltered and not is_undistorted(fit))
+    and (if is_cropped { gives_margins(cell, "crop", fit.source.frame, fit.kept) })
+    and (if has_bars { gives_margins(cell, "pad", fit.frame, fit.picture) })
+    and (if has_new_pixel {
+      compares(cell, fit.pixel, Ratio(1, 1)) or compares(cell, fit.pixel, fit.source.pixel)
+    })
+}
+
+// The cell gives the margins on one pair of sides, and the other pair has none.
+spec fn gives_margins(cell: Str, verb: Str, frame: Frame, area: Area) -> Bool {
+  right = frame.width - area.size.width - area.left
+  bottom = frame.height - area.size.height - area.top
+  if area.top == 0 and bottom == 0 {
+    "{verb} {area.left} left, {right} right (".is_prefix_of(cell)
+  } else {
+    area.left == 0 and right == 0 and "{verb} {area.top} top, {bottom} bottom (".is_prefix_of(cell)
+  }
+}
+
+spec fn compares(cell: Str, pixel: Ratio, usual: Ratio) -> Bool {
+  way = if pixel.numerator * usual.denominator > usual.numerator * pixel.denominator {
+    "wider"
+  } else {
+    "narrower"
+  }
+
+  "pixels {way} than {usual.numerator}:{usual.denominator} (".is_prefix_of(cell)
+}
+
 fn row(label: Str, offer: Offer) -> List<Text> {
+  claim is_true_row(result, offer) and result[0] == label
+
   fit = offer.fit
   devices = offer.devices.map(device => device.name).join(",")
   [label, "{fit.frame}", "{fit.pixel}", compromise(fit), distortion(fit), devices]
 }
 
 fn compromise(fit: Fit) -> Text {
+  claim is_true_compromise(result, fit)
+
   match fit.compromise {
     :exact => "exact"
     :rounding => "rounding"
@@ -76,18 +130,29 @@ fn margins(frame: Frame, area: Area) -> Text {
 
 // Says how far the picture is still squashed or stretched, after the compromise.
 fn distortion(fit: Fit) -> Text {
+  claim (result == "none") == is_undistorted(fit)
+
   shown = fit.picture.size.displayed_shape(fit.pixel)
   original = fit.kept.size.displayed_shape(fit.source.pixel)
   if shown.has_value_of(original) { "none" } else { percent_apart(shown, original) }
 }
 
-// Says by how much the smaller falls short of the larger. It rounds up, so it never understates.
 fn percent_apart(a: Ratio, b: Ratio) -> Text {
+  thousandths = shortfall(a, b)
+  "{thousandths / 1000}.{(thousandths % 1000).zero_pad(3)}%"
+}
+
+// Returns how far the smaller falls short of the larger, in thousandths of a percent. It rounds up,
+// so it never understates.
+fn shortfall(a: Ratio, b: Ratio) -> Int {
+  spec high = max(a.numerator * b.denominator, b.numerator * a.denominator)
+  spec low = min(a.numerator * b.denominator, b.numerator * a.denominator)
+  claim (result - 1) * high < (high - low) * 100_000 <= result * high
+
   one = i128(a.numerator) * b.denominator
   other = i128(b.numerator) * a.denominator
   larger = max(one, other)
-  thousandths = Int(((one - other).abs() * 100_000 + larger - 1) / larger)
-  "{thousandths / 1000}.{(thousandths % 1000).zero_pad(3)}%"
+  Int(((one - other).abs() * 100_000 + larger - 1) / larger)
 }
 
 expect percent_apart(Ratio(4, 3), Ratio(16, 9)) == "25.000%"
