@@ -7,27 +7,78 @@ import ./ratio { Ratio }
 import ./source { Source }
 
 pub fn render(source: Source, rungs: [Rung]) -> Text {
-  var rows: List<List<Text>> = [["target", "size", "pixel", "compromise", "distortion", "devices"]]
-  var notes = ""
-  for group in grouped(rungs) {
-    label = group.targets.join(",")
-    if group.rung.offers.is_empty() { rows.push([label, "none"]) }
-    for offer in group.rung.offers { rows.push(row(label, offer)) }
-    for entry in group.rung.unserved {
-      notes.add("{label} doesn't serve {entry.device.name}: {entry.refusal.reason}\n")
+  groups = grouped(rungs)
+  titles: List<Text> = ["target", "size", "pixel", "compromise", "distortion", "devices"]
+  sizes = "{heading(source)}\n\n{unicode.format_table([titles] + rows(groups), [])}"
+  footnotes = notes(groups).join("")
+  if footnotes.is_empty() { sizes } else { "{sizes}\n{footnotes}" }
+}
+
+fn rows(groups: [Group]) -> List<List<Text>> {
+  // Every size has a row, and so does every group of targets that has no size.
+  claim every group in groups {
+    every offer in group.rung.offers {
+      any cells in result { is_true_row(cells, offer) and cells[0] == group.label() }
     }
   }
 
-  sizes = "{heading(source)}\n\n{unicode.format_table(rows, [])}"
-  if notes.is_empty() { sizes } else { "{sizes}\n{notes}" }
+  claim every group in groups {
+    if group.rung.offers.is_empty() { result.has([group.label(), "none"]) }
+  }
+
+  // There are no other rows.
+  claim every cells in result {
+    any group in groups { group.has_row(cells) }
+  }
+
+  groups.flat_map(group => group.rows())
+}
+
+spec fn Group.has_row(self, cells: [Text]) -> Bool {
+  if @rung.offers.is_empty() { return cells == [@label(), "none"] }
+  any offer in @rung.offers { is_true_row(cells, offer) and cells[0] == @label() }
+}
+
+fn notes(groups: [Group]) -> List<Text> {
+  groups.flat_map(group => group.rung.unserved.map(entry => {
+    "{group.label()} doesn't serve {entry.device.name}: {entry.refusal.reason}\n"
+  }))
 }
 
 type Group { targets: List<Text>, rung: read Rung }
 
+fn Group.label(self) -> Text { @targets.join(",") }
+
+fn Group.rows(self) -> List<List<Text>> {
+  label = @label()
+  if @rung.offers.is_empty() { return [[label, "none"]] }
+  @rung.offers.map(offer => row(label, offer))
+}
+
 // Targets with the same outcome share their rows, as those that are above the source often do.
 fn grouped(rungs: [Rung]) -> List<Group> {
+  claim every rung in rungs {
+    any group in result { group.stands_for(rung) }
+  }
+
+  claim every group in result {
+    every name in group.targets {
+      any rung in rungs { rung.target.name == name and group.stands_for(rung) }
+    }
+  }
+
   var groups = List<Group>()
-  for rung in rungs {
+  for at, rung in rungs {
+    invariant every done in rungs[..at] {
+      any group in groups { group.stands_for(done) }
+    }
+
+    invariant every group in groups {
+      every name in group.targets {
+        any done in rungs { done.target.name == name and group.stands_for(done) }
+      }
+    }
+
     if groups.find_where(group => has_same_outcome(group.rung, rung)) is some(index) {
       groups[index].targets.push_unique(rung.target.name)
     } else {
@@ -36,6 +87,10 @@ fn grouped(rungs: [Rung]) -> List<Group> {
   }
 
   groups
+}
+
+spec fn Group.stands_for(self, rung: Rung) -> Bool {
+  @targets.has(rung.target.name) and @rung.offers == rung.offers and @rung.unserved == rung.unserved
 }
 
 fn has_same_outcome(a: Rung, b: Rung) -> Bool { a.offers == b.offers and a.unserved == b.unserved }
