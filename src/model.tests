@@ -2,9 +2,10 @@
 // uses no common divisors or continued fractions, and none of the solver's functions.
 import random
 import ./device { Demands }
+import ./fit { Compromise, Fit }
 import ./geometry { Area, Frame }
 import ./ratio { Ratio }
-import ./solver { Method, Policy }
+import ./solver { Method, Policy, Refusal }
 import ./source { Source }
 
 data Case { source: Source, target: Frame, demands: Demands, policy: Policy }
@@ -37,7 +38,19 @@ fn random_case(seed: u64) -> Case {
   }
 }
 
-data Answer { frame: Frame, pixel: Ratio, kept: Area, picture: Area, is_exact: Bool = false }
+data Answer { frame: Frame, pixel: Ratio, kept: Area, picture: Area, compromise: Compromise }
+
+fn Answer.of(fit: Fit) -> Answer {
+  Answer {
+    frame: fit.frame,
+    pixel: fit.pixel,
+    kept: fit.kept,
+    picture: fit.picture,
+    compromise: fit.compromise,
+  }
+}
+
+type Outcome = found(Answer) | refused(Refusal)
 
 // A fraction, as its numerator and denominator.
 type Pair = (Int, Int)
@@ -90,10 +103,10 @@ fn rounded(x: Pair) -> Int {
   n
 }
 
-fn Model.whole(self, frame: Frame, pixel: Ratio) -> Answer? {
+fn Model.whole(self, frame: Frame, pixel: Ratio, compromise: Compromise) -> Answer? {
   source = @case.source.frame
   if frame.width > source.width or frame.height > source.height { return none }
-  Answer { frame, pixel, kept: Area { size: source }, picture: Area { size: frame } }
+  Answer { frame, pixel, kept: Area { size: source }, picture: Area { size: frame }, compromise }
 }
 
 fn Model.pad(self, frame: Frame) -> Answer? {
@@ -107,7 +120,8 @@ fn Model.pad(self, frame: Frame) -> Answer? {
     size: Frame(width, height),
   }
 
-  Answer { frame, pixel: @pixel, kept: Area { size: source }, picture }
+  if picture.size == frame { return @whole(frame, @pixel, :rounding) }
+  Answer { frame, pixel: @pixel, kept: Area { size: source }, picture, compromise: :padding }
 }
 
 // Returns the most central start from which `length` pixels cover the protected ones.
@@ -131,7 +145,9 @@ fn Model.crop(self, frame: Frame) -> Answer? {
   size = Frame(rounded(width), rounded(height))
   left = try best_start(source.width, size.width, protected.left, protected.size.width)
   top = try best_start(source.height, size.height, protected.top, protected.size.height)
-  Answer { frame, pixel: @pixel, kept: Area { left, top, size }, picture: Area { size: frame } }
+  if size == source { return @whole(frame, @pixel, :rounding) }
+  kept = Area { left, top, size }
+  Answer { frame, pixel: @pixel, kept, picture: Area { size: frame }, compromise: :crop }
 }
 
 fn Model.reshape(self, frame: Frame) -> Answer? {
@@ -155,16 +171,17 @@ fn Model.reshape(self, frame: Frame) -> Answer? {
   }
 
   pixel = Ratio(best.0, best.1)
-  is_exact = best_error.0 == 0 and (best == (1, 1) or pixel == @case.source.pixel)
-  Answer { ..try @whole(frame, pixel), is_exact }
+  if best != (1, 1) and pixel != @case.source.pixel {
+    return @whole(frame, pixel, :new_pixel(@pixel))
+  }
+
+  @whole(frame, pixel, if best_error.0 == 0 { :exact } else { :rounding })
 }
 
 fn is_close(x: Pair, n: Int) -> Bool { 2 * (x.0 - n * x.1).abs() <= x.1 }
 
 fn Model.answer_for(self, frame: Frame) -> Answer? {
-  if frame.width * @rows == frame.height * @columns {
-    return Answer { ..try @whole(frame, @pixel), is_exact: true }
-  }
+  if frame.width * @rows == frame.height * @columns { return @whole(frame, @pixel, :exact) }
 
   for method in @case.policy.methods {
     answer = match method {
@@ -189,19 +206,27 @@ fn is_nearer(a: Ranked, b: Ranked) -> Bool {
   a.answer.frame.width * a.answer.frame.height > b.answer.frame.width * b.answer.frame.height
 }
 
-fn Model.best(self) -> Ranked? {
+// Returns the frames that are near the target and meet the demands, the widest first.
+fn Model.frames(self) -> List<Frame> {
   Case { target, demands, .. } = @case
-  var best: Ranked? = none
+  var frames = List<Frame>()
   for width in reverse 1..min(target.width, demands.max_frame.width) + 1 {
     for height in 1..=min(target.height, demands.max_frame.height) {
       if width % demands.width_step != 0 or height % demands.height_step != 0 { continue }
-      if not @is_near_target(width, height) { continue }
-      frame = Frame(width, height)
-      answer = @answer_for(frame) else continue
-      ranked = Ranked { answer, mismatch: @mismatch(frame), lines: @ideal_height() }
-      if best is some(rival) and not is_nearer(ranked, rival) { continue }
-      best = ranked
+      if @is_near_target(width, height) { frames.push(Frame(width, height)) }
     }
+  }
+
+  frames
+}
+
+fn Model.best(self) -> Ranked? {
+  var best: Ranked? = none
+  for frame in @frames() {
+    answer = @answer_for(frame) else continue
+    ranked = Ranked { answer, mismatch: @mismatch(frame), lines: @ideal_height() }
+    if best is some(rival) and not is_nearer(ranked, rival) { continue }
+    best = ranked
   }
 
   best
@@ -225,27 +250,48 @@ fn expected_answer(case: Case) -> Answer? {
   if is_nearer(own, square) { own.answer } else { square.answer }
 }
 
-fn actual_answer(case: Case) -> Answer? {
-  fit = solver.best_fit(case.source, case.target, case.demands, case.policy) catch _ { return none }
-  is_exact = fit.compromise is :exact
-  Answer { frame: fit.frame, pixel: fit.pixel, kept: fit.kept, picture: fit.picture, is_exact }
+fn expected_outcome(case: Case) -> Outcome {
+  if expected_answer(case) is some(answer) { return :found(answer) }
+  has_frames = [Ratio(1, 1), case.source.pixel].any(pixel => {
+    max(pixel.numerator, pixel.denominator) <= case.demands.max_pixel_term
+      and not Model(case, pixel).frames().is_empty()
+  })
+
+  :refused(if has_frames { :no_fit } else { :no_frame })
+}
+
+fn actual_outcome(case: Case) -> Outcome {
+  fit = solver.best_fit(case.source, case.target, case.demands, case.policy) catch refusal {
+    return :refused(refusal)
+  }
+
+  :found(Answer.of(fit))
+}
+
+// Checks the solver against the model, and returns the compromise of each case that has a size.
+fn compare(cases: [Case]) -> List<Compromise> {
+  var compromises = List<Compromise>()
+  for case in cases {
+    outcome = actual_outcome(case)
+    expect (case, outcome) == (case, expected_outcome(case))
+    if outcome is :found(answer) { compromises.push(answer.compromise) }
+  }
+
+  compromises
+}
+
+// Counts the kind of compromise that's met least often, to show that the cases reach them all.
+fn rarest_count(compromises: [Compromise]) -> Int {
+  var fewest = compromises.count(compromise => compromise is :new_pixel(_))
+  for kind in [Compromise.exact, :rounding, :crop, :padding] {
+    fewest = min(fewest, compromises.count(compromise => compromise == kind))
+  }
+
+  fewest
 }
 
 test "the solver agrees with trying everything" {
   set_time_limit(120s)
-  var solved = 0, cropped = 0, padded = 0, reshaped = 0
-  for seed in 0..10_000 {
-    case = random_case(u64(seed))
-    answer = actual_answer(case)
-    expect (case, answer) == (case, expected_answer(case))
-
-    found = answer else continue
-    solved += 1
-    if found.kept.size != case.source.frame { cropped += 1 }
-    if found.picture.size != found.frame { padded += 1 }
-    if found.pixel != Ratio(1, 1) and found.pixel != case.source.pixel { reshaped += 1 }
-  }
-
-  // The cases have to reach every outcome.
-  expect 5000 < solved < 9000 and cropped > 200 and padded > 200 and reshaped > 200
+  solved = compare(List.filled_by(10_000, seed => random_case(u64(seed))))
+  expect 5000 < solved.size < 9000 and rarest_count(solved) > 200
 }
