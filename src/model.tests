@@ -1,42 +1,11 @@
 // Compares the solver with a slow model that tries every frame, crop and pixel shape. The model
 // uses no common divisors or continued fractions, and none of the solver's functions.
-import random
-import ./device { Demands }
+import ./cases { Case }
 import ./fit { Compromise, Fit }
 import ./geometry { Area, Frame }
 import ./ratio { Ratio }
-import ./solver { Method, Policy, Refusal }
+import ./solver { Refusal }
 import ./source { Source }
-
-data Case { source: Source, target: Frame, demands: Demands, policy: Policy }
-
-// Random numbers lean toward the ends of their ranges, so a seed picks the case.
-fn random_case(seed: u64) -> Case {
-  var rng = random.new(seed)
-  frame = Frame(1 + rng.below(48), 1 + rng.below(48))
-  pixels = [Ratio(1, 1), Ratio(1, 1), Ratio(4, 3), Ratio(8, 9), Ratio(16, 15), Ratio(1, 2)]
-  size = Frame(max(1, frame.width - rng.below(8)), max(1, frame.height - rng.below(8)))
-  protected = Area {
-    left: rng.below(frame.width - size.width + 1),
-    top: rng.below(frame.height - size.height + 1),
-    size,
-  }
-
-  var methods: List<Method> = [:pixel, :crop, :pad]
-  rng.shuffle(edit methods)
-  methods.truncate([0, 1, 1, 2, 2, 3][rng.below(6)])
-  Case {
-    source: Source { frame, pixel: pixels[rng.below(6)], protected },
-    target: Frame(1 + rng.below(60), 1 + rng.below(60)),
-    demands: Demands {
-      width_step: 1 + rng.below(6),
-      height_step: 1 + rng.below(6),
-      max_frame: Frame(20 + rng.below(60), 20 + rng.below(60)),
-      max_pixel_term: [1, 1, 4, 9, 16][rng.below(5)],
-    },
-    policy: Policy { slack: [0, 5, 20, 50, 100][rng.below(5)], methods },
-  }
-}
 
 data Answer { frame: Frame, pixel: Ratio, kept: Area, picture: Area, compromise: Compromise }
 
@@ -76,18 +45,28 @@ fn Model.ideal_height(self) -> Pair {
   least((min(@case.target.height, @case.source.frame.height), 1), (width * @rows, @columns))
 }
 
-fn Model.is_near_target(self, width: Int, height: Int) -> Bool {
+// Returns the frames that are near the target and meet the demands, the widest first.
+fn Model.frames(self) -> List<Frame> {
+  Case { target, demands, .. } = @case
   tall = @ideal_height()
   wide = (tall.0 * @columns, tall.1 * @rows)
-  sides = [(width, wide, @case.demands.width_step), (height, tall, @case.demands.height_step)]
   var scale: Pair = (100 - @case.policy.slack, 100)
-  for (_, ideal, step) in sides {
+  for (ideal, step) in [(wide, demands.width_step), (tall, demands.height_step)] {
     multiple = ideal.0 / ideal.1 / step * step
     if multiple > 0 { scale = least(scale, (multiple * ideal.1, ideal.0)) }
   }
 
-  sides.all(((length, ideal, step)) => {
-    not less((length * ideal.1, ideal.0), scale) and less((length - step, 1), ideal)
+  widths = lengths_near(wide, scale, demands.width_step, min(target.width, demands.max_frame.width))
+  heights =
+    lengths_near(tall, scale, demands.height_step, min(target.height, demands.max_frame.height))
+  widths.reversed().flat_map(width => heights.map(height => Frame(width, height)))
+}
+
+fn lengths_near(ideal: Pair, scale: Pair, step: Int, limit: Int) -> List<Int> {
+  List.filled_by(limit, index => index + 1).filter(length => {
+    length % step == 0
+      and not less((length * ideal.1, ideal.0), scale)
+      and less((length - step, 1), ideal)
   })
 }
 
@@ -98,14 +77,18 @@ fn Model.mismatch(self, frame: Frame) -> Pair {
 
 // Returns the whole number that's nearest to the fraction, and the larger of two.
 fn rounded(x: Pair) -> Int {
-  var n = 0
+  var n = x.0 / x.1
   while not less(x, (2 * n + 1, 2)) { n += 1 }
   n
 }
 
+fn Model.would_enlarge(self, frame: Frame) -> Bool {
+  frame.width > @case.source.frame.width or frame.height > @case.source.frame.height
+}
+
 fn Model.whole(self, frame: Frame, pixel: Ratio, compromise: Compromise) -> Answer? {
   source = @case.source.frame
-  if frame.width > source.width or frame.height > source.height { return none }
+  if @would_enlarge(frame) { return none }
   Answer { frame, pixel, kept: Area { size: source }, picture: Area { size: frame }, compromise }
 }
 
@@ -151,11 +134,17 @@ fn Model.crop(self, frame: Frame) -> Answer? {
 }
 
 fn Model.reshape(self, frame: Frame) -> Answer? {
-  shape = (@columns * @pixel.numerator, @rows * @pixel.denominator)
+  if @would_enlarge(frame) { return none }
+  source = @case.source
+  shape =
+    (source.frame.width * source.pixel.numerator, source.frame.height * source.pixel.denominator)
   needed = (shape.0 * frame.height, shape.1 * frame.width)
   var best: Pair = (1, 1), best_error: Pair = (1, 0)
-  for d in 1..=@case.demands.max_pixel_term {
-    for n in 1..=@case.demands.max_pixel_term {
+  limit = @case.demands.max_pixel_term
+  for d in 1..=limit {
+    // No other numerator can be nearer than the two around the one that's needed.
+    below = d * needed.0 / needed.1
+    for n in [below.clamp(1, limit), (below + 1).clamp(1, limit)] {
       error = ((n * needed.1 - d * needed.0).abs(), d)
       if less(error, best_error) or (not less(best_error, error) and less((n, d), best)) {
         best = (n, d)
@@ -196,37 +185,29 @@ fn Model.answer_for(self, frame: Frame) -> Answer? {
   none
 }
 
-data Ranked { answer: Answer, mismatch: Pair, lines: Pair }
+data Rank { mismatch: Pair, area: Int }
 
-fn is_nearer(a: Ranked, b: Ranked) -> Bool {
+fn Model.rank(self, frame: Frame) -> Rank {
+  Rank { mismatch: @mismatch(frame), area: frame.width * frame.height }
+}
+
+fn is_nearer(a: Rank, b: Rank) -> Bool {
   if less(a.mismatch, b.mismatch) or less(b.mismatch, a.mismatch) {
     return less(a.mismatch, b.mismatch)
   }
 
-  a.answer.frame.width * a.answer.frame.height > b.answer.frame.width * b.answer.frame.height
+  a.area > b.area
 }
 
-// Returns the frames that are near the target and meet the demands, the widest first.
-fn Model.frames(self) -> List<Frame> {
-  Case { target, demands, .. } = @case
-  var frames = List<Frame>()
-  for width in reverse 1..min(target.width, demands.max_frame.width) + 1 {
-    for height in 1..=min(target.height, demands.max_frame.height) {
-      if width % demands.width_step != 0 or height % demands.height_step != 0 { continue }
-      if @is_near_target(width, height) { frames.push(Frame(width, height)) }
-    }
-  }
-
-  frames
-}
+data Ranked { answer: Answer, rank: Rank, lines: Pair }
 
 fn Model.best(self) -> Ranked? {
   var best: Ranked? = none
   for frame in @frames() {
+    rank = @rank(frame)
+    if best is some(rival) and not is_nearer(rank, rival.rank) { continue }
     answer = @answer_for(frame) else continue
-    ranked = Ranked { answer, mismatch: @mismatch(frame), lines: @ideal_height() }
-    if best is some(rival) and not is_nearer(ranked, rival) { continue }
-    best = ranked
+    best = Ranked { answer, rank, lines: @ideal_height() }
   }
 
   best
@@ -247,7 +228,7 @@ fn expected_answer(case: Case) -> Answer? {
     return more.answer
   }
 
-  if is_nearer(own, square) { own.answer } else { square.answer }
+  if is_nearer(own.rank, square.rank) { own.answer } else { square.answer }
 }
 
 fn expected_outcome(case: Case) -> Outcome {
@@ -269,9 +250,9 @@ fn actual_outcome(case: Case) -> Outcome {
 }
 
 // Checks the solver against the model, and returns the compromise of each case that has a size.
-fn compare(cases: [Case]) -> List<Compromise> {
+fn compare(all: [Case]) -> List<Compromise> {
   var compromises = List<Compromise>()
-  for case in cases {
+  for case in all {
     outcome = actual_outcome(case)
     expect (case, outcome) == (case, expected_outcome(case))
     if outcome is :found(answer) { compromises.push(answer.compromise) }
@@ -292,6 +273,18 @@ fn rarest_count(compromises: [Compromise]) -> Int {
 
 test "the solver agrees with trying everything" {
   set_time_limit(120s)
-  solved = compare(List.filled_by(10_000, seed => random_case(u64(seed))))
+  solved = compare(List.filled_by(10_000, seed => cases.small(u64(seed))))
   expect 5000 < solved.size < 9000 and rarest_count(solved) > 200
+}
+
+test "the solver agrees with trying everything on real films" {
+  set_time_limit(120s)
+  solved = compare(List.filled_by(2000, seed => cases.film(u64(seed))))
+  expect 1000 < solved.size < 1900 and rarest_count(solved) > 50
+}
+
+// `stet test --for` goes on to new seeds here.
+test "the solver agrees with trying everything from any seed" (seed: u64) {
+  set_time_limit(120s)
+  _ = compare([cases.small(seed), cases.film(seed)])
 }
