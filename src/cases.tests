@@ -1,8 +1,9 @@
 // Random cases for the tests. Generated numbers lean toward the ends of their ranges, so a seed
 // picks each case.
 import random { Rng }
-import ./device { Demands }
+import ./device { Demands, Device }
 import ./geometry { Area, Frame }
+import ./ladder { Request, Target }
 import ./ratio { Ratio }
 import ./solver { Method, Policy }
 import ./source { Source }
@@ -85,6 +86,28 @@ pub fn film(seed: u64) -> Case {
     },
     policy: Policy { slack: pick(edit rng, [0, 2, 5, 5, 10]), methods: some_methods(edit rng) },
   }
+}
+
+// Takes a request's source from one case, and each of its targets and devices from another.
+pub fn request(seed: u64, case: fn(u64) -> Case, shares_sizes: Bool) -> Request {
+  var rng = random.new(seed)
+  Case { source, policy, .. } = case(seed)
+  targets = List.filled_by(1 + rng.below(3), _ => {
+    frame = case(u64(rng.below(1 << 32))).target
+    name = if frame.width == geometry.max_pixels {
+      "{frame.height}p"
+    } else {
+      "{frame.width}x{frame.height}"
+    }
+
+    Target { name, frame }
+  })
+
+  devices = List.filled_by(1 + rng.below(5), index => {
+    Device { name: "d{index}", demands: case(u64(rng.below(1 << 32))).demands }
+  })
+
+  Request { source, targets, devices, policy, shares_sizes }
 }
 
 fn pick<T: Copy>(edit rng: Rng, choices: [T]) -> T { choices[rng.below(choices.size)] }

@@ -42,3 +42,9 @@ test "a device that can't share still gets a size" {
   odd = Device { name: "odd", demands: Demands { height_step: 135 } }
   expect shared_rung([tv, odd, web]).summary() == ["1920x1080 odd web", "1792x1008 tv web"]
 }
+
+test "devices whose common multiple is beyond any frame keep their own sizes" {
+  a = Device { name: "a", demands: Demands { width_step: 1920 } }
+  b = Device { name: "b", demands: Demands { width_step: 1904 } }
+  expect shared_rung([a, b]).summary() == ["1920x1080 a", "1904x1071 b"]
+}

@@ -75,6 +75,19 @@ test "--share leaves one size for both devices" with scenarios {
   })
 }
 
+test "--share makes the compromise that the devices need together" with scenarios {
+  with_tool(() => {
+    expect run_command("1998x1080 -t 1920x1080 -d a:mod=16 -d b:mod=6 --share").stdout.ends_with(
+      "devices\n1920x1080  1872x1008  1:1    pad 3 left, 4 right (0.374%)  0.011%      a,b\n"
+    )
+
+    devices = "-d a:mod=16,pixels=any -d b:mod=16,pixels=1000"
+    expect run_command("1920x1080 -t 1080p {devices} --share").stdout.ends_with(
+      "devices\n1080p   1904x1072  1000:999  pixels wider than 1:1 (0.100%)  0.007%      a,b\n"
+    )
+  })
+}
+
 test "exits with 1 if a target has no size" with scenarios {
   expected = """
     Source: 720x480 with 32:27 pixels, displayed as 16:9

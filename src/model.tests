@@ -7,9 +7,9 @@ import ./ratio { Ratio }
 import ./solver { Refusal }
 import ./source { Source }
 
-data Answer { frame: Frame, pixel: Ratio, kept: Area, picture: Area, compromise: Compromise }
+pub data Answer { frame: Frame, pixel: Ratio, kept: Area, picture: Area, compromise: Compromise }
 
-fn Answer.of(fit: Fit) -> Answer {
+pub fn Answer.of(fit: Fit) -> Answer {
   Answer {
     frame: fit.frame,
     pixel: fit.pixel,
@@ -19,7 +19,7 @@ fn Answer.of(fit: Fit) -> Answer {
   }
 }
 
-type Outcome = found(Answer) | refused(Refusal)
+pub type Outcome = found(Answer) | refused(Refusal)
 
 // A fraction, as its numerator and denominator.
 type Pair = (Int, Int)
@@ -231,7 +231,7 @@ fn expected_answer(case: Case) -> Answer? {
   if is_nearer(own.rank, square.rank) { own.answer } else { square.answer }
 }
 
-fn expected_outcome(case: Case) -> Outcome {
+pub fn expected_outcome(case: Case) -> Outcome {
   if expected_answer(case) is some(answer) { return :found(answer) }
   has_frames = [Ratio(1, 1), case.source.pixel].any(pixel => {
     max(pixel.numerator, pixel.denominator) <= case.demands.max_pixel_term
@@ -262,7 +262,7 @@ fn compare(all: [Case]) -> List<Compromise> {
 }
 
 // Counts the kind of compromise that's met least often, to show that the cases reach them all.
-fn rarest_count(compromises: [Compromise]) -> Int {
+pub fn rarest_count(compromises: [Compromise]) -> Int {
   var fewest = compromises.count(compromise => compromise is :new_pixel(_))
   for kind in [Compromise.exact, :rounding, :crop, :padding] {
     fewest = min(fewest, compromises.count(compromise => compromise == kind))

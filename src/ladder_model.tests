@@ -1,0 +1,99 @@
+// Compares whole ladders, shared or not, with ones that are built from the slow model's sizes.
+import ./cases { Case }
+import ./device { Demands, Device }
+import ./fit { Compromise }
+import ./geometry { Frame, Pixels }
+import ./ladder { Request, Target, Unserved }
+import ./model { Answer, Outcome }
+
+pub data Row { answer: Answer, devices: List<Device> }
+pub data Listing { rows: List<Row>, unserved: List<Unserved> }
+
+pub fn can_play(device: Device, answer: Answer) -> Bool {
+  Answer { frame, pixel, .. } = answer
+  Demands { width_step, height_step, max_frame, max_pixel_term } = device.demands
+  frame.width % width_step == 0
+    and frame.height % height_step == 0
+    and frame.width <= max_frame.width
+    and frame.height <= max_frame.height
+    and max(pixel.numerator, pixel.denominator) <= max_pixel_term
+}
+
+fn first_common_multiple(steps: [Pixels]) -> Pixels? {
+  var n: Int = steps[0]
+  while steps.any(step => n % step != 0) { n += steps[0] }
+  Pixels.of(n)
+}
+
+fn strictest(group: [Demands]) -> Demands? {
+  Demands {
+    width_step: try first_common_multiple(group.map(member => member.width_step)),
+    height_step: try first_common_multiple(group.map(member => member.height_step)),
+    max_frame: Frame(
+      try group.map(member => member.max_frame.width).min(),
+      try group.map(member => member.max_frame.height).min(),
+    ),
+    max_pixel_term: try group.map(member => member.max_pixel_term).min(),
+  }
+}
+
+fn outcome_for(request: Request, target: Target, group: [Demands]) -> Outcome {
+  demands = strictest(group) else return :refused(:no_frame)
+  case = Case { source: request.source, target: target.frame, demands, policy: request.policy }
+  model.expected_outcome(case)
+}
+
+pub fn expected_listing(request: Request, target: Target) -> Listing {
+  var groups = List<List<Demands>>(), refused = List<Unserved>()
+  for device in request.devices {
+    if outcome_for(request, target, [device.demands]) is :refused(refusal) {
+      refused.push(Unserved { device, refusal })
+      continue
+    }
+
+    place = groups.find_where(group => {
+      request.shares_sizes and outcome_for(request, target, group + [device.demands]) is :found(_)
+    })
+
+    if place is some(at) { groups[at].push(device.demands) } else { groups.push([device.demands]) }
+  }
+
+  var rows = List<Row>()
+  for group in groups {
+    :found(answer) = outcome_for(request, target, group) else panic("every group has a size")
+    rows.push_unique(Row {
+      answer,
+      devices: request.devices.filter(each => can_play(each, answer)),
+    })
+  }
+
+  Listing {
+    rows: rows.sorted_by(row => -row.answer.frame.width * row.answer.frame.height),
+    unserved: refused.filter(entry => not rows.any(row => row.devices.has(entry.device))),
+  }
+}
+
+// Checks the ladder against the model, and returns the compromise of each size for several devices.
+fn compare(request: Request) -> List<Compromise> {
+  ladder.build(request).flat_map(rung => {
+    rows = rung.offers.map(offer => Row { answer: Answer.of(offer.fit), devices: offer.devices })
+    listing = Listing { rows, unserved: rung.unserved }
+    expect (request, listing) == (request, expected_listing(request, rung.target))
+
+    rows.filter(row => row.devices.size > 1).map(row => row.answer.compromise)
+  })
+}
+
+test "small ladders agree with the model" {
+  set_time_limit(120s)
+  shares_sizes = each(false, true)
+  requests = List.filled_by(1000, seed => cases.request(u64(seed), cases.small, shares_sizes))
+  expect model.rarest_count(requests.flat_map(compare)) > 10
+}
+
+test "ladders for real films agree with the model" {
+  set_time_limit(120s)
+  shares_sizes = each(false, true)
+  requests = List.filled_by(200, seed => cases.request(u64(seed), cases.film, shares_sizes))
+  expect model.rarest_count(requests.flat_map(compare)) > 10
+}
