@@ -66,6 +66,29 @@ test "prints a new pixel shape for the devices that take one" with scenarios {
   })
 }
 
+test "prints a narrower pixel beside the kind that it replaces" with scenarios {
+  with_tool(() => {
+    box = "-d box:mod=16,pixels=any"
+    expect run_command("2048x858 -t 1280x720 {box}").stdout.ends_with(
+      "\n1280x720  1264x528  1024:1027  pixels narrower than 1:1 (0.293%)  none        box\n"
+    )
+    expect run_command("720x486 --pixel 10:11 -t 480p {box}").stdout.ends_with(
+      "\n480p    688x464  11600:12771  pixels narrower than 10:11 (0.087%)  none        box\n"
+    )
+  })
+}
+
+const readme: Str = embed "../README.md"
+
+test "the example in README.md prints what it shows" with scenarios {
+  (_, some(rest)) = readme.cut_text("$ out/ladder ") else panic("README.md has an example")
+  (example, _) = rest.replace("\\\n", "").replace("\n    ", "\n").cut_text("\n## ")
+  (arguments, some(output)) = example.cut('\n') else panic("the example has its output")
+  with_tool(() => {
+    expect run_command(arguments) == CommandResult { stdout: output }
+  })
+}
+
 test "--share leaves one size for both devices" with scenarios {
   with_tool(() => {
     result = run_command("1920x1080 -t 1080p -d web:mod=2 -d tv:mod=16 --slack 10 --share")
