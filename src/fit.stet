@@ -32,7 +32,7 @@ pub type Fit {
   claim (@compromise is :crop) == (@kept.size != @source.frame)
   claim (@compromise is :padding) == (@picture.size != @frame)
   claim (@compromise is :new_pixel(_)) == not is_usual(@pixel, @source)
-  claim if @compromise is :new_pixel(usual) { is_usual(usual, @source) }
+  claim if @compromise is :new_pixel(usual) { is_starting_pixel(usual, @source) }
   // A crop or bars are on just one pair of sides, which is all that the table shows.
   claim spans(@kept, @source.frame) and spans(@picture, @frame)
   // No picture is enlarged.
@@ -46,6 +46,12 @@ pub type Fit {
 
 // Square pixels and the source's own aren't a compromise.
 pub spec fn is_usual(pixel: PixelShape, source: Source) -> Bool {
+  pixel.numerator == pixel.denominator
+    or pixel.numerator * source.pixel.denominator == source.pixel.numerator * pixel.denominator
+}
+
+// The table names the pixel that a new one replaces, so here the terms count too.
+pub spec fn is_starting_pixel(pixel: PixelShape, source: Source) -> Bool {
   pixel == Ratio(1, 1) or pixel == source.pixel
 }
 
@@ -115,7 +121,7 @@ pub fn Fit.cropped(source: Source, frame: Frame, pixel: PixelShape) -> Fit? {
 // Scales the whole source to fill the frame, and restores its shape by changing the pixel's, to
 // terms of at most `limit`. Returns none if that would enlarge it, or no such pixel is near enough.
 pub fn Fit.reshaped(source: Source, frame: Frame, from: PixelShape, limit: Pixels) -> Fit? {
-  proved require is_usual(from, source)
+  proved require is_starting_pixel(from, source)
 
   if not frame.fits_in(source.frame) { return none }
 
@@ -126,7 +132,7 @@ pub fn Fit.reshaped(source: Source, frame: Frame, from: PixelShape, limit: Pixel
   tolerance = max(pixel.numerator * shape.denominator, pixel.denominator * shape.numerator)
   if 2 * error.abs() > tolerance { return none }
 
-  is_new = pixel != geometry.square and pixel != source.pixel
+  is_new = not pixel.has_value_of(geometry.square) and not pixel.has_value_of(source.pixel)
   compromise: Compromise = if is_new { :new_pixel(from) } else { unaltered(source, frame, pixel) }
   kept = Area { size: source.frame }
   Fit { source, frame, pixel, kept, picture: Area { size: frame }, compromise }

@@ -69,3 +69,10 @@ test "a pixel shape that leaves more than half a pixel of distortion is refused"
 test "a new pixel shape doesn't excuse enlarging" {
   expect reshaped(Frame(1920, 1088), 65_535) is none
 }
+
+test "the source's pixel in lower terms isn't a new shape" {
+  source = Source(Frame(61, 2), Ratio(22, 2))
+  fit = Fit.reshaped(source, source.frame, geometry.square, 22)
+  expect fit?.pixel == Ratio(11, 1) and fit?.compromise == :exact
+  expect Fit.reshaped(source, Frame(30, 1), source.pixel, 22)?.compromise == :rounding
+}

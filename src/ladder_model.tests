@@ -6,8 +6,8 @@ import ./geometry { Frame, Pixels }
 import ./ladder { Request, Target, Unserved }
 import ./model { Answer, Outcome }
 
-pub data Row { answer: Answer, devices: List<Device> }
-pub data Listing { rows: List<Row>, unserved: List<Unserved> }
+data Row { answer: Answer, devices: List<Device> }
+data Listing { rows: List<Row>, unserved: List<Unserved> }
 
 pub fn can_play(device: Device, answer: Answer) -> Bool {
   Answer { frame, pixel, .. } = answer
@@ -43,7 +43,7 @@ fn outcome_for(request: Request, target: Target, group: [Demands]) -> Outcome {
   model.expected_outcome(case)
 }
 
-pub fn expected_listing(request: Request, target: Target) -> Listing {
+fn expected_listing(request: Request, target: Target) -> Listing {
   var groups = List<List<Demands>>(), refused = List<Unserved>()
   for device in request.devices {
     if outcome_for(request, target, [device.demands]) is :refused(refusal) {

@@ -1,5 +1,10 @@
 // These tests run the real main on a simulated machine.
 import server/scenarios { CommandResult, run_command, start_command }
+import ./cases
+import ./device { Device }
+import ./fit { Compromise }
+import ./model
+import ./read_back
 
 fn with_tool(scene: fn()) { scenarios.run(main, autostart: false, scene) }
 
@@ -154,5 +159,52 @@ test "a reader that goes away ends the tool with 141" with scenarios {
     process = start_command("1920x1080 -t 720p -d tv")
     process.close_output()
     expect process.wait_for_exit(1m) == 141
+  })
+}
+
+fn device_argument(device: Device) -> Text {
+  demands = device.demands
+  pixels = if demands.max_pixel_term == 65_535 { "any" } else { "{demands.max_pixel_term}" }
+  steps = "{demands.width_step}x{demands.height_step}"
+  "{device.name}:mod={steps},max={demands.max_frame},pixels={pixels}"
+}
+
+fn command_line(request: Request) -> Text {
+  Source { frame, pixel, protected } = request.source
+  Policy { slack, methods } = request.policy
+  allowed = if methods.is_empty() { "none" } else { methods.map(method => method.name).join(",") }
+  var line = "{frame} --pixel {pixel} --slack {slack} --allow {allowed}"
+  line.add(" --protect {protected.size}+{protected.left}+{protected.top}")
+  for target in request.targets { line.add(" -t {target.name}") }
+  for device in request.devices { line.add(" -d {device_argument(device)}") }
+  if request.shares_sizes { line.add(" --share") }
+  line
+}
+
+// Checks what the command prints and its exit code, and returns the compromises that it printed.
+fn check_command(request: Request) -> List<Compromise> {
+  result = run_command(command_line(request))
+  rungs = ladder.build(request)
+  read_back.check_output(result.stdout, request, rungs)
+
+  offers = rungs.flat_map(rung => rung.offers)
+  has_gap = rungs.any(rung => rung.offers.is_empty())
+    or request.devices.any(device => offers.all(offer => not offer.devices.has(device)))
+  expect result.exit_code == if has_gap { 1 } else { 0 }
+
+  offers.map(offer => offer.fit.compromise)
+}
+
+test "a printed table keeps the spec's rules, and reads back as its ladder" with scenarios {
+  set_time_limit(120s)
+  with_tool(() => {
+    var printed = List<Compromise>()
+    for seed in 0..400 {
+      shares_sizes = seed % 2 == 0
+      printed += check_command(cases.request(u64(seed), cases.small, shares_sizes))
+      printed += check_command(cases.request(u64(seed), cases.film, shares_sizes))
+    }
+
+    expect model.rarest_count(printed) > 50
   })
 }

@@ -1,5 +1,6 @@
 import ./device { Demands, Device }
 import ./ladder { Request, Target }
+import ./read_back
 import ./solver { Policy }
 import ./window { Percent }
 
@@ -13,8 +14,10 @@ test "numbers of any size in range make a ladder and a table" (
   devices = [Device { name: "a", demands: demands.0 }, Device { name: "b", demands: demands.1 }]
   policy = Policy { slack, methods: [:pixel, :crop, :pad] }
   targets = [Target { name: "box", frame }]
-  rungs = ladder.build(Request { source, targets, devices, policy, shares_sizes })
+  request = Request { source, targets, devices, policy, shares_sizes }
+  rungs = ladder.build(request)
   text = render(source, rungs)
+  read_back.check_output(text, request, rungs)
 
   // A device is either served or named as unserved, and never both.
   for device in devices {

@@ -1,6 +1,6 @@
 // Chooses the best size for one target and one set of demands.
 import ./device { Demands }
-import ./fit { Fit, is_usual }
+import ./fit { Fit, is_starting_pixel }
 import ./geometry { Frame, Nearness, PixelShape }
 import ./ratio { Ratio }
 import ./source { Source }
@@ -90,7 +90,7 @@ spec fn is_allowed(fit: Fit, methods: [Method]) -> Bool {
 
 // A search that starts from one kind of pixel.
 type Search { source: Source, pixel: PixelShape, demands: Demands, methods: [Method] }
-  claim is_usual(@pixel, @source) and @demands.accept_pixel(@pixel)
+  claim is_starting_pixel(@pixel, @source) and @demands.accept_pixel(@pixel)
 
 spec fn Search.allows(self, fit: Fit) -> Bool {
   fit.source == @source and @demands.accept_pixel(fit.pixel) and is_allowed(fit, @methods)

@@ -1,0 +1,127 @@
+// Reads a printed table as an engineer would, and checks what it says against the request.
+import ./fit { Compromise }
+import ./geometry { Area, Frame }
+import ./ladder { Request, Rung }
+import ./ladder_model { can_play }
+import ./model { Answer }
+import ./ratio { Ratio }
+import ./source { Source }
+
+fn number(text: Str?) -> Int { text?.to_int() else panic("expected a number") }
+
+fn read_ratio(text: Str) -> Ratio {
+  (top, bottom) = text.cut(':')
+  Ratio(number(top), number(bottom))
+}
+
+// Reads words such as "2 left, 3 right" as the area that they leave.
+fn inside_margins(frame: Frame, words: [Str]) -> Area {
+  (near, far) = (number(words[0]), number(words[2]))
+  match words {
+    [_, "left,", _, "right", _] => Area {
+      left: near,
+      size: Frame(frame.width - near - far, frame.height),
+    }
+    [_, "top,", _, "bottom", _] => Area {
+      top: near,
+      size: Frame(frame.width, frame.height - near - far),
+    }
+    else => panic("expected a pair of margins")
+  }
+}
+
+fn read_answer(cells: [Str], source: Source) -> Answer {
+  (width, height) = cells[1].cut('x')
+  frame = Frame(number(width), number(height))
+  words = cells[3].words().list()
+  compromise: Compromise = match words {
+    ["exact"] => :exact
+    ["rounding"] => :rounding
+    ["pixels", _, "than", usual, _] => :new_pixel(read_ratio(usual))
+    ["crop", ..] => :crop
+    ["pad", ..] => :padding
+    else => panic("expected a compromise")
+  }
+
+  var kept = Area { size: source.frame }, picture = Area { size: frame }
+  if compromise is :crop { kept = inside_margins(source.frame, words[1..]) }
+  if compromise is :padding { picture = inside_margins(frame, words[1..]) }
+  Answer { frame, pixel: read_ratio(cells[2]), kept, picture, compromise }
+}
+
+// Whether text such as "(0.125%)" is how far the smaller falls short of the larger, rounded up.
+fn is_shortfall(text: Str, a: i128, b: i128) -> Bool {
+  digits = text.trim_chars(ascii_set("()")).strip_suffix("%") else return false
+  (whole, some(places)) = digits.cut('.') else return false
+  thousandths = i128(number(whole) * 1000 + number(places))
+  gap = (a - b).abs() * 100_000
+  places.size == 3 and (thousandths - 1) * max(a, b) < gap <= thousandths * max(a, b)
+}
+
+// Checks the spec's rules, and the percentages, by the row's own numbers.
+fn check_row(cells: [Str], request: Request) {
+  source = request.source
+  answer = read_answer(cells, source)
+  Answer { frame, pixel, kept, picture, compromise } = answer
+  players = request.devices.filter(device => can_play(device, answer))
+  expect cells.size == 6 and cells[5] == players.map(device => device.name).join(",")
+
+  expect picture.size.width <= kept.size.width and picture.size.height <= kept.size.height
+  protected = source.protected
+  expect 0 <= protected.left - kept.left <= kept.size.width - protected.size.width
+  expect 0 <= protected.top - kept.top <= kept.size.height - protected.size.height
+
+  shown = i128(picture.size.width) * pixel.numerator * kept.size.height * source.pixel.denominator
+  filmed = i128(kept.size.width) * source.pixel.numerator * picture.size.height * pixel.denominator
+  expect if shown == filmed { cells[4] == "none" } else { is_shortfall(cells[4], shown, filmed) }
+
+  words = cells[3].words().list()
+  match compromise {
+    :exact => expect shown == filmed
+    :rounding => expect shown != filmed
+    :crop => expect is_shortfall(words[5], kept.size.area(), source.frame.area())
+    :padding => expect is_shortfall(words[5], picture.size.area(), frame.area())
+    :new_pixel(usual) => {
+      (now, before) = (pixel.numerator * usual.denominator, usual.numerator * pixel.denominator)
+      expect now != before and is_shortfall(words[4], now, before)
+      expect words[1] == if now > before { "wider" } else { "narrower" }
+    }
+  }
+}
+
+fn check_heading(line: Str, source: Source) {
+  Source { frame, pixel, .. } = source
+  (width, height) = (frame.width * pixel.numerator, frame.height * pixel.denominator)
+  shape = "{width / width.gcd(height)}:{height / width.gcd(height)}"
+  expect line == "Source: {frame} with {pixel} pixels, displayed as {shape}"
+}
+
+fn cells_of(line: Str) -> List<Str> {
+  line.split_text("  ").map(cell => cell.trim()).filter(cell => not cell.is_empty())
+}
+
+fn is_about(line: Str, rung: Rung) -> Bool { line.cut(' ').0.split(',').has(rung.target.name) }
+
+// Checks that every row keeps the rules, and that the output says just what the rungs hold.
+pub fn check_output(output: Str, request: Request, rungs: [Rung]) {
+  parts = output.split_text("\n\n")
+  check_heading(parts[0], request.source)
+  rows = parts[1].lines()[1..]
+  notes = (parts.get(2) else "").lines()
+  expect parts.size <= 3 and (rows + notes).all(line => rungs.any(rung => is_about(line, rung)))
+
+  for rung in rungs {
+    own_rows = rows.filter(line => is_about(line, rung)).map(cells_of)
+    if rung.offers.is_empty() {
+      expect own_rows is [[_, "none"]]
+    } else {
+      for cells in own_rows { check_row(cells, request) }
+      expect own_rows.map(cells => read_answer(cells, request.source))
+        == rung.offers.map(offer => Answer.of(offer.fit))
+    }
+
+    own_notes = notes.filter(line => is_about(line, rung)).map(line => "{line.cut(' ').1 else ""}")
+    expect own_notes
+      == rung.unserved.map(entry => "doesn't serve {entry.device.name}: {entry.refusal.reason}")
+  }
+}
