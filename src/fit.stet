@@ -88,7 +88,8 @@ pub spec fn is_within_half_a_pixel(
 pub fn Fit.exact(source: Source, frame: Frame, pixel: PixelShape) -> Fit {
   require frame.displayed_shape(pixel).has_value_of(source.displayed_shape())
   require frame.fits_in(source.frame)
-  proved require is_usual(pixel, source)
+  proved require skew(source.frame, source.pixel, frame, pixel) == 0
+  proved require frame.fits_in(source.frame) and is_usual(pixel, source)
 
   kept = Area { size: source.frame }
   Fit { source, frame, pixel, kept, picture: Area { size: frame }, compromise: :exact }

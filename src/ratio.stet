@@ -180,3 +180,8 @@ pub proof fn is_multiple_of_lowest(a: Int, b: Int, n: Int, d: Int) {
     is_multiple_of_lowest(a, b - a, n, d - n)
   }
 }
+
+pub proof fn equals_compare_alike(a: Ratio, b: Ratio, other: Ratio) {
+  require a.has_value_of(b)
+  claim other.has_value_of(a) == other.has_value_of(b)
+}

@@ -1,10 +1,10 @@
 // Chooses the best size for one target and one set of demands.
 import ./device { Demands }
-import ./fit { Fit, is_starting_pixel }
-import ./geometry { Frame, Nearness, PixelShape }
+import ./fit { Fit, is_starting_pixel, skew }
+import ./geometry { Extent, Frame, Nearness, PixelShape }
 import ./ratio { Ratio }
 import ./source { Source }
-import ./window { Percent, Window }
+import ./window { Percent, Window, is_within_slack }
 
 // A way to put the picture in a frame of the wrong shape.
 pub type Method = pixel | crop | pad
@@ -46,11 +46,36 @@ pub fn best_fit(source: Source, target: Frame, demands: Demands, policy: Policy)
     is_size_for(result, source, target, policy) and meets_limits(result, demands)
   }
 
+  // Nobody gets a compromise or a refusal when an exact size would do. With a second kind of pixel
+  // to choose from, an exact size may lose for having too few lines.
+  claim every frame: Frame {
+    if (source.pixel == geometry.square or not demands.accept_pixel(source.pixel))
+        and would_do(frame, source, target, demands, policy.slack) {
+      succeeds and is_as_good_as(result, frame)
+    }
+  }
+
   var best: Candidate? = none, refusal = Refusal.no_frame
-  for pixel in starting_pixels(source, demands) {
+  for at, pixel in starting_pixels(source, demands) {
+    invariant if at == 0 { best is none }
+    invariant every frame: Frame {
+      if at == 1 and would_do(frame, source, target, demands, policy.slack) {
+        best is some(found) and is_as_good_as(found.fit, frame)
+      }
+    }
+
     shape = source.stored_shape(pixel)
     ideal = target.overlap(source.frame).inscribe(shape)
     window = Window.around(ideal, target, demands, policy.slack)
+    prove if at == 0 { pixel == geometry.square and best is none }
+    prove every frame: Frame {
+      if at == 0 and would_do(frame, source, target, demands, policy.slack) {
+        window.has(frame) and is_exact(frame, pixel, source)
+      }
+    } by {
+      is_near_ideal(frame, target.overlap(source.frame), shape, ideal, policy.slack)
+    }
+
     if not window.is_empty() { refusal = :no_fit }
 
     search = Search { source, pixel, demands, methods: policy.methods }
@@ -78,6 +103,34 @@ pub spec fn is_size_for(fit: Fit, source: Source, target: Frame, policy: Policy)
     and is_allowed(fit, policy.methods)
 }
 
+// Whether, in square pixels, the frame is exact, meets the demands and is within the slack.
+spec fn would_do(
+  frame: Frame,
+  source: Source,
+  target: Frame,
+  demands: Demands,
+  slack: Percent,
+) -> Bool {
+  is_exact(frame, geometry.square, source)
+    and demands.accept(frame, geometry.square)
+    and nearly_fills(frame, target.overlap(source.frame), slack)
+}
+
+spec fn is_as_good_as(fit: Fit, exact: Frame) -> Bool {
+  fit.compromise is :exact and exact.fits_in(fit.frame)
+}
+
+spec fn is_exact(frame: Frame, pixel: PixelShape, source: Source) -> Bool {
+  frame.fits_in(source.frame) and skew(source.frame, source.pixel, frame, pixel) == 0
+}
+
+// Whether the frame is in the box, and on one side is at most `slack` percent short of it.
+spec fn nearly_fills(frame: Frame, box: Frame, slack: Percent) -> Bool {
+  frame.fits_in(box)
+    and (frame.width * 100 >= box.width * (100 - slack)
+      or frame.height * 100 >= box.height * (100 - slack))
+}
+
 spec fn is_allowed(fit: Fit, methods: [Method]) -> Bool {
   match fit.compromise {
     :exact => true
@@ -99,12 +152,33 @@ spec fn Search.allows(self, fit: Fit) -> Bool {
 fn Search.run(self, window: Window) -> Fit? {
   claim if result is some(fit) { window.has(fit.frame) and @allows(fit) }
 
-  shape = @source.stored_shape(@pixel)
-  unenlarged = window.no_wider_than(@source.frame.width).no_taller_than(@source.frame.height)
-  if unenlarged.exact(shape) is some(frame) { return Fit.exact(@source, frame, @pixel) }
-  if @methods.is_empty() { return none }
+  claim every other: Frame {
+    if window.has(other) and is_exact(other, @pixel, @source) {
+      result is some(fit) and is_as_good_as(fit, other)
+    }
+  }
 
-  window.first_by_nearness(shape, frame => @place_in(frame))
+  if @exact_frame(window) is some(frame) { return Fit.exact(@source, frame, @pixel) }
+  @nearest_fit(window)
+}
+
+fn Search.exact_frame(self, window: Window) -> Frame? {
+  claim if result is some(frame) { window.has(frame) and is_exact(frame, @pixel, @source) }
+  claim every other: Frame {
+    if window.has(other) and is_exact(other, @pixel, @source) {
+      result is some(frame) and other.fits_in(frame)
+    }
+  }
+
+  unenlarged = window.no_wider_than(@source.frame.width).no_taller_than(@source.frame.height)
+  unenlarged.exact(@source.stored_shape(@pixel))
+}
+
+fn Search.nearest_fit(self, window: Window) -> Fit? {
+  claim if result is some(fit) { window.has(fit.frame) and @allows(fit) }
+
+  if @methods.is_empty() { return none }
+  window.first_by_nearness(@source.stored_shape(@pixel), frame => @place_in(frame))
 }
 
 fn Search.place_in(self, frame: Frame) -> Fit? {
@@ -121,4 +195,12 @@ fn Search.place_in(self, frame: Frame) -> Fit? {
   }
 
   none
+}
+
+// A frame of the right shape that nearly fills a box is near the ideal size on both sides.
+proof fn is_near_ideal(frame: Frame, box: Frame, shape: Ratio, ideal: Extent, slack: Percent) {
+  require frame.shape().has_value_of(shape), nearly_fills(frame, box, slack)
+  require box.inscribe(shape) returns _, ideal == box.inscribe(shape)
+  claim is_within_slack(frame.width, ideal.width, slack)
+  claim is_within_slack(frame.height, ideal.height, slack)
 }

@@ -13,8 +13,21 @@ pub fn Source.displayed_shape(self) -> Ratio { @frame.displayed_shape(@pixel) }
 
 // Returns the ratio of columns to rows at which pixels of this shape show the film undistorted.
 pub fn Source.stored_shape(self, pixel: PixelShape) -> Ratio {
+  claim every frame: Frame {
+    frame.shape().has_value_of(result)
+      == frame.displayed_shape(pixel).has_value_of(@displayed_shape())
+  }
+
   shape = @displayed_shape()
-  Ratio(shape.numerator * pixel.denominator, shape.denominator * pixel.numerator).reduced()
+  stored = Ratio(shape.numerator * pixel.denominator, shape.denominator * pixel.numerator)
+  lowest = stored.reduced()
+  prove every frame: Frame {
+    frame.shape().has_value_of(lowest) == frame.shape().has_value_of(stored)
+  } by {
+    ratio.equals_compare_alike(lowest, stored, frame.shape())
+  }
+
+  lowest
 }
 
 // Places an area of this size as near the center as it can be while it covers the protected area.

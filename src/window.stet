@@ -11,6 +11,15 @@ type Span { step: Pixels, first: Pixels, last: Int }
 
 // The span runs from `scale` times the ideal length to the first multiple at or above it.
 fn Span.around(ideal: Ratio, scale: Ratio, step: Pixels, limit: Pixels) -> Span {
+  claim every length: Pixels {
+    if length % step == 0
+        and length <= limit
+        and length * ideal.denominator <= ideal.numerator
+        and length * ideal.denominator * scale.denominator >= ideal.numerator * scale.numerator {
+      result.has(length)
+    }
+  }
+
   top = i128(ideal.numerator) * scale.numerator
   bottom = i128(ideal.denominator) * scale.denominator * step
   Span {
@@ -36,18 +45,36 @@ pub fn Window.around(ideal: Extent, target: Frame, demands: Demands, slack: Perc
     }
   }
 
+  claim every frame: Frame {
+    if frame.fits_in(target)
+        and demands.accept(frame, geometry.square)
+        and is_within_slack(frame.width, ideal.width, slack)
+        and is_within_slack(frame.height, ideal.height, slack) {
+      result.has(frame)
+    }
+  }
+
   limit = target.overlap(demands.max_frame)
   scale = least_scale(ideal, demands, slack)
+  proof slack_is_covered(ideal.width, scale, slack)
+  proof slack_is_covered(ideal.height, scale, slack)
   Window {
     widths: Span.around(ideal.width, scale, demands.width_step, limit.width),
     heights: Span.around(ideal.height, scale, demands.height_step, limit.height),
   }
 }
 
+pub spec fn is_within_slack(length: Int, ideal: Ratio, slack: Percent) -> Bool {
+  ideal.numerator <= geometry.max_pixels * ideal.denominator
+    and (100 - slack) * ideal.numerator <= 100 * length * ideal.denominator <= 100 * ideal.numerator
+}
+
 // Returns how far the ideal size may shrink. That's by the slack, or further if a side needs it to
 // reach a multiple. The other side may then shrink as far, since it has to follow to keep the
 // shape.
 fn least_scale(ideal: Extent, demands: Demands, slack: Percent) -> Ratio {
+  claim allows_slack(result, slack)
+
   var scale = if slack == 100 { Ratio(1, geometry.max_pixels) } else { Ratio(100 - slack, 100) }
   for (length, step) in [(ideal.width, demands.width_step), (ideal.height, demands.height_step)] {
     multiple = length.floor().round_down(step)
@@ -68,10 +95,16 @@ pub fn Window.is_empty(self) -> Bool {
 }
 
 pub fn Window.no_wider_than(self, width: Size) -> Window {
+  claim every frame: Frame { result.has(frame) == (@has(frame) and frame.width <= width) }
+
   Window { ..self, widths: @widths.up_to(width) }
 }
 
 pub fn Window.no_taller_than(self, height: Size) -> Window {
+  claim every frame: Frame {
+    result.has(frame) == (@has(frame) and frame.height <= height)
+  }
+
   Window { ..self, heights: @heights.up_to(height) }
 }
 
@@ -246,6 +279,20 @@ proof fn steps_keep_order(window: Window, shape: Ratio) {
         and frame.width * shape.denominator - frame.height * shape.numerator
           == window.counts(frame).numerator * (shape.denominator * window.widths.step)
             - window.counts(frame).denominator * (shape.numerator * window.heights.step)
+    }
+  }
+}
+
+spec fn allows_slack(scale: Ratio, slack: Percent) -> Bool {
+  scale.numerator * 100 <= (100 - slack) * scale.denominator
+    or scale.numerator * geometry.max_pixels <= scale.denominator
+}
+
+proof fn slack_is_covered(ideal: Ratio, scale: Ratio, slack: Percent) {
+  require allows_slack(scale, slack)
+  claim every length: Pixels {
+    if is_within_slack(length, ideal, slack) {
+      length * ideal.denominator * scale.denominator >= ideal.numerator * scale.numerator
     }
   }
 }
