@@ -77,6 +77,8 @@ fn least_scale(ideal: Extent, demands: Demands, slack: Percent) -> Ratio {
 
   var scale = if slack == 100 { Ratio(1, geometry.max_pixels) } else { Ratio(100 - slack, 100) }
   for (length, step) in [(ideal.width, demands.width_step), (ideal.height, demands.height_step)] {
+    invariant allows_slack(scale, slack)
+
     multiple = length.floor().round_down(step)
     if multiple == 0 { continue }
     needed = Ratio(multiple * length.denominator, length.numerator)
@@ -146,9 +148,26 @@ fn is_better(frame: Frame, other: Frame, shape: Ratio) -> Bool {
 
 type Side = wider | narrower
 
+// The order in which the frames on one side are tried.
+spec fn comes_before(frame: Frame, other: Frame, side: Side) -> Bool {
+  lies_beyond(other.shape(), frame.shape(), side)
+    or (other.shape().has_value_of(frame.shape()) and other.width < frame.width)
+}
+
+spec fn Window.is_largest_of_shape(self, frame: Frame) -> Bool {
+  every other: Frame {
+    if @has(other) and other.shape().has_value_of(frame.shape()) { other.fits_in(frame) }
+  }
+}
+
 // Returns the next smaller frame of the same shape, or else the next shape out.
 fn Window.after(self, frame: Frame, side: Side) -> Frame? {
-  claim if result is some(next) { @has(next) }
+  claim if result is some(next) { @has(next) and comes_before(frame, next, side) }
+  claim every other: Frame {
+    if @has(other) and comes_before(frame, other, side) {
+      result is some(next) and not comes_before(other, next, side)
+    }
+  }
 
   @no_wider_than(frame.width - 1).exact(frame.shape()) else @nearest(frame.shape(), side)
 }
@@ -157,6 +176,7 @@ fn Window.after(self, frame: Frame, side: Side) -> Frame? {
 // with the same shape, it's the largest.
 fn Window.nearest(self, shape: Ratio, side: Side) -> Frame? {
   claim if result is some(frame) { @has(frame) and lies_beyond(frame.shape(), shape, side) }
+  claim if result is some(frame) { @is_largest_of_shape(frame) }
   claim every other: Frame {
     if @has(other) and lies_beyond(other.shape(), shape, side) {
       result is some(frame) and not lies_beyond(frame.shape(), other.shape(), side)
@@ -178,6 +198,7 @@ fn Window.transposed(self) -> Window { Window { widths: @heights, heights: @widt
 
 fn Window.next_wider(self, shape: Ratio) -> Frame? {
   claim if result is some(frame) { @has(frame) and shape.is_below(frame.shape()) }
+  claim if result is some(frame) { @is_largest_of_shape(frame) }
   claim every other: Frame {
     if @has(other) and shape.is_below(other.shape()) {
       result is some(frame) and not other.shape().is_below(frame.shape())
@@ -188,6 +209,12 @@ fn Window.next_wider(self, shape: Ratio) -> Frame? {
   counts = try @next_counts(@in_steps(shape))
   frame = @frame(counts)
   proof steps_keep_order(self, frame.shape())
+  prove every other: Frame {
+    if @has(other) and other.shape().has_value_of(frame.shape()) { other.fits_in(frame) }
+  } by {
+    prove @has_counts(@counts(other)) and @counts(other).has_value_of(counts)
+  }
+
   prove every other: Frame {
     if @has(other) and not @counts(other).is_below(counts) {
       not other.shape().is_below(frame.shape())
@@ -240,6 +267,12 @@ fn Window.largest(self, shape: Ratio) -> Ratio? {
 // Goes up through the shapes in order, and passes over those whose frames are all too small.
 fn Window.next_counts(self, shape: Ratio) -> Ratio? {
   claim if result is some(counts) { @has_counts(counts) and shape.is_below(counts) }
+  claim every other: Ratio {
+    if result is some(counts) and @has_counts(other) and other.has_value_of(counts) {
+      other.numerator <= counts.numerator and other.denominator <= counts.denominator
+    }
+  }
+
   claim every other: Ratio {
     if @has_counts(other) and shape.is_below(other) {
       result is some(counts) and not other.is_below(counts)
