@@ -4,7 +4,7 @@ import ./fit { Fit, is_starting_pixel, skew }
 import ./geometry { Extent, Frame, Nearness, PixelShape }
 import ./ratio { Ratio }
 import ./source { Source }
-import ./window { Percent, Window, is_within_slack }
+import ./window { Percent, Window, is_nearer, is_within_slack }
 
 // A way to put the picture in a frame of the wrong shape.
 pub type Method = pixel | crop | pad
@@ -176,6 +176,13 @@ fn Search.exact_frame(self, window: Window) -> Frame? {
 
 fn Search.nearest_fit(self, window: Window) -> Fit? {
   claim if result is some(fit) { window.has(fit.frame) and @allows(fit) }
+  claim every other: Frame {
+    if window.has(other)
+        and not other.shape().has_value_of(@source.stored_shape(@pixel))
+        and @place_in(other) is not none {
+      result is some(fit) and not is_nearer(other, fit.frame, @source.stored_shape(@pixel))
+    }
+  }
 
   if @methods.is_empty() { return none }
   window.first_by_nearness(@source.stored_shape(@pixel), frame => @place_in(frame))
@@ -183,18 +190,21 @@ fn Search.nearest_fit(self, window: Window) -> Fit? {
 
 fn Search.place_in(self, frame: Frame) -> Fit? {
   claim if result is some(fit) { fit.frame == frame and @allows(fit) }
+  claim (result is not none) == any method in @methods { @place_by(method, frame) is not none }
 
   for method in @methods {
-    fit = match method {
-      :pixel => Fit.reshaped(@source, frame, @pixel, @demands.max_pixel_term)
-      :crop => Fit.cropped(@source, frame, @pixel)
-      :pad => Fit.padded(@source, frame, @pixel)
-    }
-
-    if fit is not none { return fit }
+    if @place_by(method, frame) is some(fit) { return fit }
   }
 
   none
+}
+
+fn Search.place_by(self, method: Method, frame: Frame) -> Fit? {
+  match method {
+    :pixel => Fit.reshaped(@source, frame, @pixel, @demands.max_pixel_term)
+    :crop => Fit.cropped(@source, frame, @pixel)
+    :pad => Fit.padded(@source, frame, @pixel)
+  }
 }
 
 // A frame of the right shape that nearly fills a box is near the ideal size on both sides.

@@ -128,22 +128,129 @@ pub fn Window.exact(self, shape: Ratio) -> Frame? {
 pub fn Window.first_by_nearness<T>(self, shape: Ratio, attempt: fn(Frame) -> T?) -> T? {
   var wider = @nearest(shape, :wider), narrower = @nearest(shape, :narrower)
   loop {
-    invariant if wider is some(next) { @has(next) }
-    invariant if narrower is some(next) { @has(next) }
+    invariant if wider is some(next) { @has(next) and shape.is_below(next.shape()) }
+    invariant if narrower is some(next) { @has(next) and next.shape().is_below(shape) }
+    invariant every other: Frame {
+      if @has(other)
+          and not other.shape().has_value_of(shape)
+          and not is_ahead(other, shape, wider, narrower) {
+        attempt(other) is none
+      }
+    }
 
     if wider is some(frame) and not (narrower is some(other) and is_better(other, frame, shape)) {
+      prove every other: Frame {
+        if is_ahead(other, shape, wider, narrower) { not is_nearer(other, frame, shape) }
+      } by {
+        next_is_nearest(other, frame, shape, wider, narrower)
+      }
+
       if attempt(frame) is some(found) { return found }
       wider = @after(frame, :wider)
+      prove every other: Frame {
+        if @has(other) and other != frame and is_ahead(other, shape, frame, narrower) {
+          is_ahead(other, shape, wider, narrower)
+        }
+      }
     } else {
       frame = try narrower
+      prove every other: Frame {
+        if is_ahead(other, shape, wider, narrower) { not is_nearer(other, frame, shape) }
+      } by {
+        next_is_nearest(other, frame, shape, wider, narrower)
+      }
+
       if attempt(frame) is some(found) { return found }
       narrower = @after(frame, :narrower)
+      prove every other: Frame {
+        if @has(other) and other != frame and is_ahead(other, shape, wider, frame) {
+          is_ahead(other, shape, wider, narrower)
+        }
+      }
     }
   }
 }
 
 fn is_better(frame: Frame, other: Frame, shape: Ratio) -> Bool {
+  claim result == is_nearer(frame, other, shape)
+
   frame.nearness(shape).beats(other.nearness(shape))
+}
+
+// Whether the frame's shape is off by a smaller factor than the other's, or it's as near and
+// larger.
+pub spec fn is_nearer(frame: Frame, other: Frame, shape: Ratio) -> Bool {
+  lead = longer(other, shape) * shorter(frame, shape) - longer(frame, shape) * shorter(other, shape)
+  lead > 0 or (lead == 0 and frame.width * frame.height > other.width * other.height)
+}
+
+// These two are equal if the frame has the shape.
+spec fn longer(frame: Frame, shape: Ratio) -> Int {
+  max(frame.width * shape.denominator, frame.height * shape.numerator)
+}
+
+spec fn shorter(frame: Frame, shape: Ratio) -> Int {
+  min(frame.width * shape.denominator, frame.height * shape.numerator)
+}
+
+// Whether the frame is still to be tried, given the next on each side.
+spec fn is_ahead(frame: Frame, shape: Ratio, wider: Frame?, narrower: Frame?) -> Bool {
+  (shape.is_below(frame.shape()) and wider is some(wide) and not comes_before(frame, wide, :wider))
+    or (frame.shape().is_below(shape)
+      and narrower is some(narrow)
+      and not comes_before(frame, narrow, :narrower))
+}
+
+proof fn next_is_nearest(other: Frame, next: Frame, shape: Ratio, wider: Frame?, narrower: Frame?) {
+  require is_ahead(other, shape, wider, narrower)
+  require if wider is some(wide) {
+    shape.is_below(wide.shape()) and not is_nearer(wide, next, shape)
+  }
+
+  require if narrower is some(narrow) {
+    narrow.shape().is_below(shape) and not is_nearer(narrow, next, shape)
+  }
+
+  claim not is_nearer(other, next, shape)
+
+  if shape.is_below(other.shape()) and wider is some(wide) {
+    later_is_no_nearer(other, wide, shape, :wider)
+    no_nearer_is_transitive(other, wide, next, shape)
+  } else if narrower is some(narrow) {
+    later_is_no_nearer(other, narrow, shape, :narrower)
+    no_nearer_is_transitive(other, narrow, next, shape)
+  }
+}
+
+proof fn later_is_no_nearer(later: Frame, frame: Frame, shape: Ratio, side: Side) {
+  require lies_beyond(frame.shape(), shape, side), lies_beyond(later.shape(), shape, side)
+  require not comes_before(later, frame, side)
+  claim not is_nearer(later, frame, shape)
+
+  spec wider_by = later.width * frame.height - frame.width * later.height
+  spec beyond = if side is :wider { wider_by } else { -wider_by }
+  prove longer(later, shape) * shorter(frame, shape) - longer(frame, shape) * shorter(later, shape)
+    == beyond * (shape.numerator * shape.denominator)
+  prove if beyond > 0 { beyond * (shape.numerator * shape.denominator) > 0 }
+  prove if beyond == 0 { later.height <= frame.height }
+  prove if beyond == 0 { later.width * later.height <= frame.width * frame.height }
+}
+
+proof fn no_nearer_is_transitive(a: Frame, b: Frame, c: Frame, shape: Ratio) {
+  require not is_nearer(a, b, shape), not is_nearer(b, c, shape)
+  claim not is_nearer(a, c, shape)
+
+  order_is_transitive(
+    (longer(a, shape), shorter(a, shape)),
+    (longer(b, shape), shorter(b, shape)),
+    (longer(c, shape), shorter(c, shape)),
+  )
+}
+
+proof fn order_is_transitive(a: (Int, Int), b: (Int, Int), c: (Int, Int)) {
+  require a.1 > 0, b.1 > 0, c.1 > 0, a.0 * b.1 >= b.0 * a.1, b.0 * c.1 >= c.0 * b.1
+  claim a.0 * c.1 >= c.0 * a.1
+  claim if a.0 * c.1 == c.0 * a.1 { a.0 * b.1 == b.0 * a.1 and b.0 * c.1 == c.0 * b.1 }
 }
 
 type Side = wider | narrower
@@ -164,9 +271,13 @@ spec fn Window.is_largest_of_shape(self, frame: Frame) -> Bool {
 fn Window.after(self, frame: Frame, side: Side) -> Frame? {
   claim if result is some(next) { @has(next) and comes_before(frame, next, side) }
   claim every other: Frame {
-    if @has(other) and comes_before(frame, other, side) {
+    if @has(other) and other != frame and not comes_before(other, frame, side) {
       result is some(next) and not comes_before(other, next, side)
     }
+  }
+
+  prove every other: Frame {
+    other == frame or comes_before(other, frame, side) != comes_before(frame, other, side)
   }
 
   @no_wider_than(frame.width - 1).exact(frame.shape()) else @nearest(frame.shape(), side)
