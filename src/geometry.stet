@@ -83,6 +83,18 @@ pub fn Frame.inscribe(self, shape: Ratio) -> Extent {
   }
 }
 
+// The solver's claims measure from this size. It has the shape, and touches two sides of the frame.
+pub proof fn inscribed_is_largest(frame: Frame, shape: Ratio) {
+  claim if frame.inscribe(shape) returns size {
+    Extent { width, height } = size
+    spare_width = frame.width * width.denominator - width.numerator
+    spare_height = frame.height * height.denominator - height.numerator
+    min(spare_width, spare_height) == 0
+      and width.numerator * height.denominator * shape.denominator
+        == height.numerator * width.denominator * shape.numerator
+  }
+}
+
 expect Frame(720, 480).displayed_shape(Ratio(32, 27)).reduced() == Ratio(16, 9)
 expect Frame(1280, 720).inscribe(Ratio(4, 3)).width.reduced() == Ratio(960, 1)
 expect Frame(1280, 720).inscribe(Ratio(12, 5)).height.reduced() == Ratio(1600, 3)

@@ -4,7 +4,7 @@ import ./fit { Fit, is_starting_pixel, skew }
 import ./geometry { Extent, Frame, Nearness, PixelShape }
 import ./ratio { Ratio }
 import ./source { Source }
-import ./window { Percent, Window, is_nearer, is_within_slack }
+import ./window { Percent, Window, exact_is_nearest, is_close, is_nearer, is_within_slack }
 
 // A way to put the picture in a frame of the wrong shape.
 pub type Method = pixel | crop | pad
@@ -46,12 +46,27 @@ pub fn best_fit(source: Source, target: Frame, demands: Demands, policy: Policy)
     is_size_for(result, source, target, policy) and meets_limits(result, demands)
   }
 
-  // Nobody gets a compromise or a refusal when an exact size would do. With a second kind of pixel
-  // to choose from, an exact size may lose for having too few lines.
+  // The next two leave out a choice between two kinds of pixel, where a nearer shape may lose for
+  // having too few lines.
+  spec is_square_only = source.pixel == geometry.square or not demands.accept_pixel(source.pixel)
+
+  // Nobody gets a compromise or a refusal when an exact size would do.
   claim every frame: Frame {
-    if (source.pixel == geometry.square or not demands.accept_pixel(source.pixel))
-        and would_do(frame, source, target, demands, policy.slack) {
+    if is_square_only and would_do(frame, source, target, demands, policy.slack) {
       succeeds and is_as_good_as(result, frame)
+    }
+  }
+
+  // Nor does anybody get a refusal or a worse shape when an allowed method suits a nearer frame.
+  spec in_square = Search { source, pixel: geometry.square, demands, methods: policy.methods }
+  spec true_shape = source.stored_shape(geometry.square)
+  spec ideal_size = target.overlap(source.frame).inscribe(true_shape)
+  claim every frame: Frame {
+    if is_square_only
+        and is_close(frame, ideal_size, target, demands, policy.slack)
+        and not frame.shape().has_value_of(true_shape)
+        and in_square.place_in(frame) is not none {
+      succeeds and not is_nearer(frame, result.frame, true_shape)
     }
   }
 
@@ -61,6 +76,15 @@ pub fn best_fit(source: Source, target: Frame, demands: Demands, policy: Policy)
     invariant every frame: Frame {
       if at == 1 and would_do(frame, source, target, demands, policy.slack) {
         best is some(found) and is_as_good_as(found.fit, frame)
+      }
+    }
+
+    invariant every frame: Frame {
+      if at == 1
+          and is_close(frame, ideal_size, target, demands, policy.slack)
+          and not frame.shape().has_value_of(true_shape)
+          and in_square.place_in(frame) is not none {
+        best is some(found) and not is_nearer(frame, found.fit.frame, true_shape)
       }
     }
 
@@ -151,14 +175,25 @@ spec fn Search.allows(self, fit: Fit) -> Bool {
 
 fn Search.run(self, window: Window) -> Fit? {
   claim if result is some(fit) { window.has(fit.frame) and @allows(fit) }
-
   claim every other: Frame {
     if window.has(other) and is_exact(other, @pixel, @source) {
       result is some(fit) and is_as_good_as(fit, other)
     }
   }
 
-  if @exact_frame(window) is some(frame) { return Fit.exact(@source, frame, @pixel) }
+  claim every other: Frame {
+    if window.has(other)
+        and not other.shape().has_value_of(@source.stored_shape(@pixel))
+        and @place_in(other) is not none {
+      result is some(fit) and not is_nearer(other, fit.frame, @source.stored_shape(@pixel))
+    }
+  }
+
+  if @exact_frame(window) is some(frame) {
+    proof exact_is_nearest(frame, @source.stored_shape(@pixel))
+    return Fit.exact(@source, frame, @pixel)
+  }
+
   @nearest_fit(window)
 }
 

@@ -46,12 +46,7 @@ pub fn Window.around(ideal: Extent, target: Frame, demands: Demands, slack: Perc
   }
 
   claim every frame: Frame {
-    if frame.fits_in(target)
-        and demands.accept(frame, geometry.square)
-        and is_within_slack(frame.width, ideal.width, slack)
-        and is_within_slack(frame.height, ideal.height, slack) {
-      result.has(frame)
-    }
+    if is_close(frame, ideal, target, demands, slack) { result.has(frame) }
   }
 
   limit = target.overlap(demands.max_frame)
@@ -62,6 +57,20 @@ pub fn Window.around(ideal: Extent, target: Frame, demands: Demands, slack: Perc
     widths: Span.around(ideal.width, scale, demands.width_step, limit.width),
     heights: Span.around(ideal.height, scale, demands.height_step, limit.height),
   }
+}
+
+// A window has at least these frames. It may have more, to reach a multiple.
+pub spec fn is_close(
+  frame: Frame,
+  ideal: Extent,
+  target: Frame,
+  demands: Demands,
+  slack: Percent,
+) -> Bool {
+  frame.fits_in(target)
+    and demands.accept(frame, geometry.square)
+    and is_within_slack(frame.width, ideal.width, slack)
+    and is_within_slack(frame.height, ideal.height, slack)
 }
 
 pub spec fn is_within_slack(length: Int, ideal: Ratio, slack: Percent) -> Bool {
@@ -219,6 +228,13 @@ proof fn next_is_nearest(other: Frame, next: Frame, shape: Ratio, wider: Frame?,
   } else if narrower is some(narrow) {
     later_is_no_nearer(other, narrow, shape, :narrower)
     no_nearer_is_transitive(other, narrow, next, shape)
+  }
+}
+
+pub proof fn exact_is_nearest(frame: Frame, shape: Ratio) {
+  require frame.shape().has_value_of(shape)
+  claim every other: Frame {
+    other.shape().has_value_of(shape) or not is_nearer(other, frame, shape)
   }
 }
 
