@@ -1,4 +1,6 @@
 // The frames that a device would take near one target, and searches among them by shape.
+part proofs/window
+
 import ./device { Demands }
 import ./geometry { Extent, Frame, Pixels }
 import ./ratio { Ratio }
@@ -95,6 +97,12 @@ fn least_scale(ideal: Extent, demands: Demands, slack: Percent) -> Ratio {
   }
 
   scale
+}
+
+// A scale is small enough if it covers the slack, or shrinks any length to one pixel.
+spec fn allows_slack(scale: Ratio, slack: Percent) -> Bool {
+  scale.numerator * 100 <= (100 - slack) * scale.denominator
+    or scale.numerator * geometry.max_pixels <= scale.denominator
 }
 
 pub spec fn Window.has(self, frame: Frame) -> Bool {
@@ -200,73 +208,6 @@ spec fn longer(frame: Frame, shape: Ratio) -> Int {
 
 spec fn shorter(frame: Frame, shape: Ratio) -> Int {
   min(frame.width * shape.denominator, frame.height * shape.numerator)
-}
-
-// Whether the frame is still to be tried, given the next on each side.
-spec fn is_ahead(frame: Frame, shape: Ratio, wider: Frame?, narrower: Frame?) -> Bool {
-  (shape.is_below(frame.shape()) and wider is some(wide) and not comes_before(frame, wide, :wider))
-    or (frame.shape().is_below(shape)
-      and narrower is some(narrow)
-      and not comes_before(frame, narrow, :narrower))
-}
-
-proof fn next_is_nearest(other: Frame, next: Frame, shape: Ratio, wider: Frame?, narrower: Frame?) {
-  require is_ahead(other, shape, wider, narrower)
-  require if wider is some(wide) {
-    shape.is_below(wide.shape()) and not is_nearer(wide, next, shape)
-  }
-
-  require if narrower is some(narrow) {
-    narrow.shape().is_below(shape) and not is_nearer(narrow, next, shape)
-  }
-
-  claim not is_nearer(other, next, shape)
-
-  if shape.is_below(other.shape()) and wider is some(wide) {
-    later_is_no_nearer(other, wide, shape, :wider)
-    no_nearer_is_transitive(other, wide, next, shape)
-  } else if narrower is some(narrow) {
-    later_is_no_nearer(other, narrow, shape, :narrower)
-    no_nearer_is_transitive(other, narrow, next, shape)
-  }
-}
-
-pub proof fn exact_is_nearest(frame: Frame, shape: Ratio) {
-  require frame.shape().has_value_of(shape)
-  claim every other: Frame {
-    other.shape().has_value_of(shape) or not is_nearer(other, frame, shape)
-  }
-}
-
-proof fn later_is_no_nearer(later: Frame, frame: Frame, shape: Ratio, side: Side) {
-  require lies_beyond(frame.shape(), shape, side), lies_beyond(later.shape(), shape, side)
-  require not comes_before(later, frame, side)
-  claim not is_nearer(later, frame, shape)
-
-  spec wider_by = later.width * frame.height - frame.width * later.height
-  spec beyond = if side is :wider { wider_by } else { -wider_by }
-  prove longer(later, shape) * shorter(frame, shape) - longer(frame, shape) * shorter(later, shape)
-    == beyond * (shape.numerator * shape.denominator)
-  prove if beyond > 0 { beyond * (shape.numerator * shape.denominator) > 0 }
-  prove if beyond == 0 { later.height <= frame.height }
-  prove if beyond == 0 { later.width * later.height <= frame.width * frame.height }
-}
-
-proof fn no_nearer_is_transitive(a: Frame, b: Frame, c: Frame, shape: Ratio) {
-  require not is_nearer(a, b, shape), not is_nearer(b, c, shape)
-  claim not is_nearer(a, c, shape)
-
-  order_is_transitive(
-    (longer(a, shape), shorter(a, shape)),
-    (longer(b, shape), shorter(b, shape)),
-    (longer(c, shape), shorter(c, shape)),
-  )
-}
-
-proof fn order_is_transitive(a: (Int, Int), b: (Int, Int), c: (Int, Int)) {
-  require a.1 > 0, b.1 > 0, c.1 > 0, a.0 * b.1 >= b.0 * a.1, b.0 * c.1 >= c.0 * b.1
-  claim a.0 * c.1 >= c.0 * a.1
-  claim if a.0 * c.1 == c.0 * a.1 { a.0 * b.1 == b.0 * a.1 and b.0 * c.1 == c.0 * b.1 }
 }
 
 type Side = wider | narrower
@@ -429,30 +370,4 @@ spec fn Window.has_counts(self, counts: Ratio) -> Bool {
 
 spec fn Window.counts(self, frame: Frame) -> Ratio {
   Ratio(max(frame.width / @widths.step, 1), max(frame.height / @heights.step, 1))
-}
-
-// Counting in steps doesn't change how a frame's shape compares with another.
-proof fn steps_keep_order(window: Window, shape: Ratio) {
-  claim every frame: Frame {
-    if window.has(frame) {
-      window.has_counts(window.counts(frame))
-        and frame.width * shape.denominator - frame.height * shape.numerator
-          == window.counts(frame).numerator * (shape.denominator * window.widths.step)
-            - window.counts(frame).denominator * (shape.numerator * window.heights.step)
-    }
-  }
-}
-
-spec fn allows_slack(scale: Ratio, slack: Percent) -> Bool {
-  scale.numerator * 100 <= (100 - slack) * scale.denominator
-    or scale.numerator * geometry.max_pixels <= scale.denominator
-}
-
-proof fn slack_is_covered(ideal: Ratio, scale: Ratio, slack: Percent) {
-  require allows_slack(scale, slack)
-  claim every length: Pixels {
-    if is_within_slack(length, ideal, slack) {
-      length * ideal.denominator * scale.denominator >= ideal.numerator * scale.numerator
-    }
-  }
 }
