@@ -158,6 +158,8 @@ fn build_rung(request: Request, target: Target) -> Rung {
   }
 
   fits.sort_by(fit => -fit.frame.area())
+
+  // Every device plays the size that was chosen for it or for its group, or else was refused.
   prove every choice in choices { fits.has(choice.fit) }
   prove every device in request.devices {
     (any fit in fits { plays(device, fit) }) or any entry in unserved { entry.device == device }
@@ -202,8 +204,6 @@ fn join(edit choices: List<Choice>, request: Request, target: Target, demands: D
   }
 
   for at, edit choice in choices {
-    invariant choices == old choices
-
     both = choice.demands.combined(demands) else continue
     choice = choose(request, target, both) catch Refusal(_) { continue }
     prove choice.includes(demands)
@@ -211,7 +211,6 @@ fn join(edit choices: List<Choice>, request: Request, target: Target, demands: D
       if (old choices)[at].includes(earlier) { choice.includes(earlier) }
     }
 
-    prove choices == (old choices).with_item_at(at, choice)
     prove every i, before in old choices {
       every earlier: Demands {
         if before.includes(earlier) { choices[i].includes(earlier) }

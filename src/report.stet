@@ -68,17 +68,7 @@ fn grouped(rungs: [Rung]) -> List<Group> {
   }
 
   var groups = List<Group>()
-  for at, rung in rungs {
-    invariant every done in rungs[..at] {
-      any group in groups { group.stands_for(done) }
-    }
-
-    invariant every group in groups {
-      every name in group.targets {
-        any done in rungs { done.target.name == name and group.stands_for(done) }
-      }
-    }
-
+  for rung in rungs {
     if groups.find_where(group => has_same_outcome(group.rung, rung)) is some(index) {
       groups[index].targets.push_unique(rung.target.name)
     } else {

@@ -93,6 +93,7 @@ fn least_scale(ideal: Extent, demands: Demands, slack: Percent) -> Ratio {
     multiple = length.floor().round_down(step)
     if multiple == 0 { continue }
     needed = Ratio(multiple * length.denominator, length.numerator)
+    proof smaller_scale_allows_slack(needed, scale, slack)
     if needed.is_below(scale) { scale = needed }
   }
 
@@ -144,6 +145,8 @@ pub fn Window.exact(self, shape: Ratio) -> Frame? {
 // nearest shape comes first, and of two that are as near, the larger frame.
 pub fn Window.first_by_nearness<T>(self, shape: Ratio, attempt: fn(Frame) -> T?) -> T? {
   var wider = @nearest(shape, :wider), narrower = @nearest(shape, :narrower)
+
+  // The invariants and steps here prove the claims of the solver's `Search.nearest_fit`.
   loop {
     invariant if wider is some(next) { @has(next) and shape.is_below(next.shape()) }
     invariant if narrower is some(next) { @has(next) and next.shape().is_below(shape) }
@@ -231,10 +234,6 @@ fn Window.after(self, frame: Frame, side: Side) -> Frame? {
     if @has(other) and other != frame and not comes_before(other, frame, side) {
       result is some(next) and not comes_before(other, next, side)
     }
-  }
-
-  prove every other: Frame {
-    other == frame or comes_before(other, frame, side) != comes_before(frame, other, side)
   }
 
   @no_wider_than(frame.width - 1).exact(frame.shape()) else @nearest(frame.shape(), side)

@@ -42,6 +42,7 @@ proof fn next_is_nearest(other: Frame, next: Frame, shape: Ratio, wider: Frame?,
 
   claim not is_nearer(other, next, shape)
 
+  // It's no nearer than the first frame on its own side, which is no nearer than the next.
   if shape.is_below(other.shape()) and wider is some(wide) {
     later_is_no_nearer(other, wide, shape, :wider)
     no_nearer_is_transitive(other, wide, next, shape)
@@ -67,6 +68,8 @@ proof fn later_is_no_nearer(later: Frame, frame: Frame, shape: Ratio, side: Side
   spec beyond = if side is :wider { wider_by } else { -wider_by }
   prove longer(later, shape) * shorter(frame, shape) - longer(frame, shape) * shorter(later, shape)
     == beyond * (shape.numerator * shape.denominator)
+
+  // So it's either further out, or has the same shape and is no larger.
   prove if beyond > 0 { beyond * (shape.numerator * shape.denominator) > 0 }
   prove if beyond == 0 { later.height <= frame.height }
   prove if beyond == 0 { later.width * later.height <= frame.width * frame.height }
@@ -87,4 +90,9 @@ proof fn order_is_transitive(a: (Int, Int), b: (Int, Int), c: (Int, Int)) {
   require a.1 > 0, b.1 > 0, c.1 > 0, a.0 * b.1 >= b.0 * a.1, b.0 * c.1 >= c.0 * b.1
   claim a.0 * c.1 >= c.0 * a.1
   claim if a.0 * c.1 == c.0 * a.1 { a.0 * b.1 == b.0 * a.1 and b.0 * c.1 == c.0 * b.1 }
+}
+
+proof fn smaller_scale_allows_slack(smaller: Ratio, scale: Ratio, slack: Percent) {
+  require allows_slack(scale, slack)
+  claim if smaller.is_below(scale) { allows_slack(smaller, slack) }
 }
