@@ -57,18 +57,42 @@ A search takes milliseconds, unless `--allow` leaves out `pad` and nothing fits.
 frame, which takes about a second at 8K, and up to a minute or so at 65535 pixels.
 
 ## What's proved
-- Each size lists all of the given devices whose limits it meets, and no device whose limits it breaks.
-- Among a range of frames, the search by common divisors finds the largest of exactly the right
-  shape if there's one, and the search by continued fractions finds the nearest shape on each side.
+The proofs start from a request that has been read, and end at the table's cells. They cover every
+run that finishes.
 
-Each size is checked as it's made, on every run, and those checks are proved to be enough for these:
+**Each size.** The search checks each frame that it tries, and passes over one that would break a
+rule. Those checks run every time, and are proved to be enough for these:
 - A size is called exact only if its displayed shape equals the source's as a fraction.
-- No picture is enlarged, in width or in height.
-- No crop cuts into the protected area.
+- No picture is enlarged, in width or in height, and no crop cuts into the protected area.
 - No picture is more than half a pixel from its true shape, in its width or else in its height.
 
+**The ladder,** with or without `--share`:
+- A size fits in its target. It has just the compromise that it's called, and no crop, bars or new
+  pixel shape that `--allow` leaves out. A crop or bars are on one pair of sides.
+- A size lists at least one device: all of the given ones whose limits it meets, and no other.
+- At each target, a device is either listed for a size or counted as unserved, and never both. It's
+  unserved only if the search for that device alone finds nothing.
+- A target's sizes come largest first, and none is repeated.
+
+**The choice of size,** without `--share`, if the source's pixels are square or the device doesn't
+take them:
+- If the device takes an exact size within the slack, it gets the largest one.
+- If it takes an inexact frame within the slack that an allowed method suits, it gets a size whose
+  shape is at least as near. Whether a method suits a frame is only tested.
+
+**The table's cells:**
+- Each size of each target has a row, a target with no size has `none`, and there are no other rows.
+- A row has its size's own width, height, pixel shape, devices, and pixels of crop or bars. The words
+  `exact`, `rounding`, `wider` and `narrower`, and a distortion of `none`, are true of it.
+
 ## What's only tested
-- That the size chosen for a device is near the target and has the smallest compromise. That's
-  compared with a slow model that tries every frame, crop and pixel shape, on 10,000 small cases.
-- That a device gets a size when there is one, and that no input makes the program crash.
-- Sharing sizes, reading the command line, and writing the table and its percentages.
+- The rest of the choice: between two kinds of pixel, among frames outside the slack, among the
+  methods, and of the new pixel shape and the place of a crop or bars. Also the reason that's given
+  when there's no size. All of it is compared with a slow model that tries every frame, on 10,000
+  small cases and 2,000 in real film formats, up to 8K and `pixels=any`.
+- Which devices `--share` puts together, and the size that they get. 1,200 ladders are compared with
+  the model's, both with and without it.
+- Reading the command line, and printing: the heading, the columns, the percentages, the lines about
+  unserved devices and the exit code. 800 random commands have their output read back, and checked
+  against the spec's rules by its own numbers. The example above is run too.
+- That no input makes the program crash, and that the search ends.
