@@ -34,6 +34,19 @@ test "an exact size in the other kind of pixel wins, if its height is within the
   expect tight.frame == Frame(720, 570) and tight.pixel == pal.pixel
 }
 
+test "a worse shape doesn't win for lines that it doesn't have" {
+  policy = Policy { slack: 5, methods: [:pixel, :crop, :pad] }
+  by_32 = Demands { ..any_pixel, width_step: 32, height_step: 32 }
+
+  // Square pixels could have 346 lines here, but their best frame is 608x320.
+  fit = best_fit(Source(Frame(692, 346), Ratio(10, 11)), Frame(640, 480), by_32, policy)
+  expect fit.frame == Frame(640, 320) and fit.compromise == :exact
+
+  // In the source's own pixels the best frame is 320x224, which is further from its shape.
+  hdv = Source(Frame(1440, 1080), Ratio(4, 3))
+  expect best_fit(hdv, Frame(426, 240), by_32, policy).frame == Frame(416, 224)
+}
+
 test "padding uses the nearest shape within the slack" {
   expect best_fit(hd, Frame(1920, 1080), by_16, Policy { slack: 5, methods: [:pad] }).frame
     == Frame(1904, 1072)
