@@ -46,13 +46,21 @@ pub fn best_fit(source: Source, target: Frame, demands: Demands, policy: Policy)
     is_size_for(result, source, target, policy) and meets_limits(result, demands)
   }
 
+  // In either kind of pixel, an exact size is only given up for a picture with more lines.
+  claim every frame: Frame, pixel: PixelShape {
+    if is_starting_pixel(pixel, source)
+        and would_do(frame, pixel, source, target, demands, policy.slack) {
+      succeeds and (result.compromise is :exact or result.picture.size.height > frame.height)
+    }
+  }
+
   // The next two leave out a choice between two kinds of pixel, where a nearer shape may lose for
   // having too few lines.
   spec is_square_only = source.pixel == geometry.square or not demands.accept_pixel(source.pixel)
 
   // Nobody gets a compromise or a refusal when an exact size would do.
   claim every frame: Frame {
-    if is_square_only and would_do(frame, source, target, demands, policy.slack) {
+    if is_square_only and would_do(frame, geometry.square, source, target, demands, policy.slack) {
       succeeds and is_as_good_as(result, frame)
     }
   }
@@ -74,7 +82,7 @@ pub fn best_fit(source: Source, target: Frame, demands: Demands, policy: Policy)
   for at, pixel in starting_pixels(source, demands) {
     invariant if at == 0 { best is none }
     invariant every frame: Frame {
-      if at == 1 and would_do(frame, source, target, demands, policy.slack) {
+      if at == 1 and would_do(frame, geometry.square, source, target, demands, policy.slack) {
         best is some(found) and is_as_good_as(found.fit, frame)
       }
     }
@@ -93,7 +101,7 @@ pub fn best_fit(source: Source, target: Frame, demands: Demands, policy: Policy)
     window = Window.around(ideal, target, demands, policy.slack)
     prove if at == 0 { pixel == geometry.square and best is none }
     prove every frame: Frame {
-      if at == 0 and would_do(frame, source, target, demands, policy.slack) {
+      if at == 0 and would_do(frame, geometry.square, source, target, demands, policy.slack) {
         window.has(frame) and is_exact(frame, pixel, source)
       }
     } by {
@@ -127,16 +135,17 @@ pub spec fn is_size_for(fit: Fit, source: Source, target: Frame, policy: Policy)
     and is_allowed(fit, policy.methods)
 }
 
-// Whether, in square pixels, the frame is exact, meets the demands and is within the slack.
+// Whether, in these pixels, the frame is exact, meets the demands and is within the slack.
 spec fn would_do(
   frame: Frame,
+  pixel: PixelShape,
   source: Source,
   target: Frame,
   demands: Demands,
   slack: Percent,
 ) -> Bool {
-  is_exact(frame, geometry.square, source)
-    and demands.accept(frame, geometry.square)
+  is_exact(frame, pixel, source)
+    and demands.accept(frame, pixel)
     and nearly_fills(frame, target.overlap(source.frame), slack)
 }
 
