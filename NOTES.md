@@ -19,7 +19,7 @@
 4. No crop cuts into the protected area.
 5. No picture is squashed or stretched by more than half a pixel.
 6. Unless sizes are shared, a device gets an exact size if there is one near the target, and
-   otherwise the smallest compromise.
+   otherwise the smallest compromise. Only more lines, in the other kind of pixel, can outweigh that.
 
 ## Other rules
 - Targets, `max` and the slack all count stored pixels, and the slack is measured from the ideal
@@ -33,7 +33,8 @@
 - The smallest compromise is the frame nearest in shape that an allowed method suits, and the larger
   of two as near. `--allow`'s order only chooses among the methods for that frame.
 - Sizes are sought in square pixels, and in the source's own if the device takes them. The nearer
-  shape wins, unless its kind of pixel loses more lines than the slack allows.
+  shape wins, unless its kind of pixel loses more lines than the slack allows and the other size's
+  picture does have more lines.
 - A new pixel shape is the nearest fraction that the device takes. It's refused if the picture would
   be more than half a pixel out.
 - Crops and bars are whole pixels, on one pair of sides, and may be odd. They're centered, with an

@@ -61,8 +61,13 @@ pub fn Frame.displayed_shape(self, pixel: PixelShape) -> Ratio {
 // How well a frame suits a shape. For one frame, a crop, padding and a new pixel shape all make up
 // for the same mismatch, so it measures them all.
 pub type Nearness { mismatch: Ratio, area: Int }
+  claim @mismatch.numerator >= @mismatch.denominator
+
+pub spec fn Nearness.is_perfect(self) -> Bool { @mismatch.numerator == @mismatch.denominator }
 
 pub fn Frame.nearness(self, shape: Ratio) -> Nearness {
+  claim result.is_perfect() == @shape().has_value_of(shape)
+
   Nearness { mismatch: @shape().mismatch(shape), area: @area() }
 }
 

@@ -224,7 +224,8 @@ fn expected_answer(case: Case) -> Answer? {
   square = in_square else return own.answer
   (fewer, more) = if less(own.lines, square.lines) { (own, square) } else { (square, own) }
   floor = (more.lines.0 * (100 - case.policy.slack), more.lines.1 * 100)
-  if less(fewer.lines, more.lines) and less((fewer.answer.frame.height, 1), floor) {
+  gains_lines = more.answer.picture.size.height > fewer.answer.picture.size.height
+  if gains_lines and less(fewer.lines, more.lines) and less((fewer.answer.frame.height, 1), floor) {
     return more.answer
   }
 

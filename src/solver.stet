@@ -22,8 +22,12 @@ type Candidate {
   lines: Ratio,  // the picture's ideal height, in the pixels that the search started from
   nearness: Nearness,
 }
+  claim if @nearness.is_perfect() { @fit.compromise is :exact }
 
 fn Candidate.beats(self, other: Candidate, slack: Percent) -> Bool {
+  claim if result and other.nearness.is_perfect() { is_exact_or_taller(@fit, other.fit.frame) }
+  claim if not result and @nearness.is_perfect() { is_exact_or_taller(other.fit, @fit.frame) }
+
   if @falls_short_of(other, slack) { return false }
   other.falls_short_of(self, slack) or @nearness.beats(other.nearness)
 }
@@ -31,6 +35,7 @@ fn Candidate.beats(self, other: Candidate, slack: Percent) -> Bool {
 // One kind of pixel may lose many lines that the other keeps, and a better shape isn't worth that.
 fn Candidate.falls_short_of(self, other: Candidate, slack: Percent) -> Bool {
   @lines.is_below(other.lines)
+    and @fit.picture.size.height < other.fit.picture.size.height
     and @fit.frame.height * 100 * other.lines.denominator < other.lines.numerator * (100 - slack)
 }
 
@@ -50,7 +55,7 @@ pub fn best_fit(source: Source, target: Frame, demands: Demands, policy: Policy)
   claim every frame: Frame, pixel: PixelShape {
     if is_starting_pixel(pixel, source)
         and would_do(frame, pixel, source, target, demands, policy.slack) {
-      succeeds and (result.compromise is :exact or result.picture.size.height > frame.height)
+      succeeds and is_exact_or_taller(result, frame)
     }
   }
 
@@ -83,7 +88,15 @@ pub fn best_fit(source: Source, target: Frame, demands: Demands, policy: Policy)
     invariant if at == 0 { best is none }
     invariant every frame: Frame {
       if at == 1 and would_do(frame, geometry.square, source, target, demands, policy.slack) {
-        best is some(found) and is_as_good_as(found.fit, frame)
+        best is some(found) and is_as_good_as(found.fit, frame) and found.nearness.is_perfect()
+      }
+    }
+
+    invariant every frame: Frame, kind: PixelShape {
+      if at == 2
+          and is_starting_pixel(kind, source)
+          and would_do(frame, kind, source, target, demands, policy.slack) {
+        best is some(found) and is_exact_or_taller(found.fit, frame)
       }
     }
 
@@ -101,7 +114,7 @@ pub fn best_fit(source: Source, target: Frame, demands: Demands, policy: Policy)
     window = Window.around(ideal, target, demands, policy.slack)
     prove if at == 0 { pixel == geometry.square and best is none }
     prove every frame: Frame {
-      if at == 0 and would_do(frame, geometry.square, source, target, demands, policy.slack) {
+      if would_do(frame, pixel, source, target, demands, policy.slack) {
         window.has(frame) and is_exact(frame, pixel, source)
       }
     } by {
@@ -153,6 +166,10 @@ spec fn is_as_good_as(fit: Fit, exact: Frame) -> Bool {
   fit.compromise is :exact and exact.fits_in(fit.frame)
 }
 
+spec fn is_exact_or_taller(fit: Fit, exact: Frame) -> Bool {
+  fit.compromise is :exact or fit.picture.size.height > exact.height
+}
+
 spec fn is_exact(frame: Frame, pixel: PixelShape, source: Source) -> Bool {
   frame.fits_in(source.frame) and skew(source.frame, source.pixel, frame, pixel) == 0
 }
@@ -186,8 +203,12 @@ fn Search.run(self, window: Window) -> Fit? {
   claim if result is some(fit) { window.has(fit.frame) and @allows(fit) }
   claim every other: Frame {
     if window.has(other) and is_exact(other, @pixel, @source) {
-      result is some(fit) and is_as_good_as(fit, other)
+      result is some(fit) and is_as_good_as(fit, other) and is_exact(fit.frame, @pixel, @source)
     }
+  }
+
+  claim if result is some(fit) and fit.frame.shape().has_value_of(@source.stored_shape(@pixel)) {
+    fit.compromise is :exact
   }
 
   claim every other: Frame {
@@ -220,6 +241,10 @@ fn Search.exact_frame(self, window: Window) -> Frame? {
 
 fn Search.nearest_fit(self, window: Window) -> Fit? {
   claim if result is some(fit) { window.has(fit.frame) and @allows(fit) }
+  claim if result is some(fit) {
+    not fit.frame.shape().has_value_of(@source.stored_shape(@pixel))
+  }
+
   claim every other: Frame {
     if window.has(other)
         and not other.shape().has_value_of(@source.stored_shape(@pixel))
