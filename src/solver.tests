@@ -1,3 +1,4 @@
+import ./cases { Case }
 import ./geometry { Area }
 
 const hd = Source(Frame(1920, 1080))
@@ -107,4 +108,25 @@ test "with padding, any source of any size gets a frame that the device accepts"
   }
 
   expect roomy.accept(fit.frame, fit.pixel) and fit.frame.fits_in(target)
+}
+
+// Returns the smallest max that's at most `percent` below the ideal length.
+fn limit_below(ideal: Ratio, percent: Int) -> Int {
+  (ideal.numerator * (100 - percent)).ceil_div(ideal.denominator * 100)
+}
+
+test "with padding, a device is served if its max is within the slack" {
+  for seed in 0..500 {
+    Case { source, target, demands, policy } = cases.film(u64(seed))
+    ideal = target.overlap(source.frame).inscribe(source.displayed_shape())
+    shortfalls = [0, policy.slack / 2, policy.slack]
+    for across in shortfalls {
+      for down in shortfalls {
+        max_frame = Frame(limit_below(ideal.width, across), limit_below(ideal.height, down))
+        limited = Demands { ..demands, max_frame }
+        fit = best_fit(source, target, limited, Policy { ..policy, methods: [:pad] })
+        expect limited.accept(fit.frame, fit.pixel)
+      }
+    }
+  }
 }
