@@ -29,7 +29,8 @@
   that's the multiple that the devices have in common.
 - A frame may pass the ideal size, up to the next multiple, but never the target. With bars, it may
   be larger than the source.
-- A device's `max` doesn't shrink a target. If it's beyond the slack, the device isn't served there.
+- A device's `max` is rounded down to a multiple in the same way, if it's within the slack. One that's
+  beyond it takes no size lower, so the device is unserved there unless rounding down meets it.
 - The smallest compromise is the frame nearest in shape that an allowed method suits, and the larger
   of two as near. `--allow`'s order only chooses among the methods for that frame.
 - Sizes are sought in square pixels, and in the source's own if the device takes them. The nearer

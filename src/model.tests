@@ -50,9 +50,13 @@ fn Model.frames(self) -> List<Frame> {
   Case { target, demands, .. } = @case
   tall = @ideal_height()
   wide = (tall.0 * @columns, tall.1 * @rows)
-  var scale: Pair = (100 - @case.policy.slack, 100)
-  for (ideal, step) in [(wide, demands.width_step), (tall, demands.height_step)] {
-    multiple = ideal.0 / ideal.1 / step * step
+  slack: Pair = (100 - @case.policy.slack, 100)
+  var scale = slack
+  across = (wide, demands.width_step, demands.max_frame.width)
+  down = (tall, demands.height_step, demands.max_frame.height)
+  for (ideal, step, limit) in [across, down] {
+    var multiple = ideal.0 / ideal.1 / step * step
+    while multiple > limit and not less((limit * ideal.1, ideal.0), slack) { multiple -= step }
     if multiple > 0 { scale = least(scale, (multiple * ideal.1, ideal.0)) }
   }
 

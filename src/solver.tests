@@ -19,8 +19,9 @@ test "a max within the slack is rounded down to a multiple, as a target is" {
   // The ideal size is 444x240, and 426 is 4.1% short of it.
   phone = Demands { ..by_16, max_frame: Frame(426, 240) }
   flat = Source(Frame(1998, 1080))
-  expect best_fit(flat, Frame(65_535, 240), phone, Policy { slack: 5, methods: [:pad] }).frame
-    == Frame(416, 224)
+  box = Frame(65_535, 240)
+  expect best_fit(flat, box, phone, Policy { slack: 5, methods: [:pad] }).frame == Frame(416, 240)
+  expect best_fit(flat, box, phone, Policy { slack: 7, methods: [:pad] }).frame == Frame(416, 224)
 }
 
 test "a target above the source gets the source's size" {

@@ -87,10 +87,12 @@ fn least_scale(ideal: Extent, demands: Demands, slack: Percent) -> Ratio {
   claim allows_slack(result, slack)
 
   var scale = if slack == 100 { Ratio(1, geometry.max_pixels) } else { Ratio(100 - slack, 100) }
-  for (length, step) in [(ideal.width, demands.width_step), (ideal.height, demands.height_step)] {
+  across = (ideal.width, demands.width_step, demands.max_frame.width)
+  down = (ideal.height, demands.height_step, demands.max_frame.height)
+  for (length, step, limit) in [across, down] {
     invariant allows_slack(scale, slack)
 
-    multiple = length.floor().round_down(step)
+    multiple = longest_in_reach(length, limit, slack).round_down(step)
     if multiple == 0 { continue }
     needed = Ratio(multiple * length.denominator, length.numerator)
     proof smaller_scale_allows_slack(needed, scale, slack)
@@ -98,6 +100,13 @@ fn least_scale(ideal: Extent, demands: Demands, slack: Percent) -> Ratio {
   }
 
   scale
+}
+
+// Returns the length from which a side rounds down to a multiple. A limit that's beyond the slack
+// doesn't count, or a small device would be served at every target.
+fn longest_in_reach(ideal: Ratio, limit: Pixels, slack: Percent) -> Int {
+  is_in_reach = i128(limit) * 100 * ideal.denominator >= i128(ideal.numerator) * (100 - slack)
+  if is_in_reach { min(ideal.floor(), limit) } else { ideal.floor() }
 }
 
 // A scale is small enough if it covers the slack, or shrinks any length to one pixel.
