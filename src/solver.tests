@@ -80,6 +80,13 @@ test "a crop is used only outside the protected area, and in the order of prefer
   expect best_fit(hd, hd.frame, by_16, Policy { slack: 5, methods: [:crop] }) fails :no_fit
 }
 
+test "a frame that only needs rounding isn't refused for the crop that it could have had" {
+  // 854 columns call for 480.375 rows. A crop would take one row, which is protected.
+  even = Demands { width_step: 2, height_step: 2 }
+  fit = best_fit(hd, Frame(854, 480), even, Policy { slack: 0, methods: [:crop] })
+  expect fit.frame == Frame(854, 480) and fit.compromise == :rounding
+}
+
 test "a new pixel shape is used only if the device takes it" {
   policy = Policy { slack: 5, methods: [:pixel, :pad] }
   flexible = Demands { ..by_16, max_pixel_term: geometry.max_pixels }
