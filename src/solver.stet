@@ -1,6 +1,6 @@
 // Chooses the best size for one target and one set of demands.
 import ./device { Demands }
-import ./fit { Fit, is_starting_pixel, skew }
+import ./fit { Fit, is_starting_pixel, is_within_half_a_pixel, skew }
 import ./geometry { Extent, Frame, Nearness, PixelShape }
 import ./ratio { Ratio }
 import ./source { Source }
@@ -260,6 +260,13 @@ fn Search.nearest_fit(self, window: Window) -> Fit? {
 fn Search.place_in(self, frame: Frame) -> Fit? {
   claim if result is some(fit) { fit.frame == frame and @allows(fit) }
   claim (result is not none) == any method in @methods { @place_by(method, frame) is not none }
+
+  // Unless sizes have to be exact, a frame that only needs rounding is never passed over.
+  claim if not @methods.is_empty()
+      and frame.fits_in(@source.frame)
+      and is_within_half_a_pixel(@source.frame, @source.pixel, frame, @pixel) {
+    result is not none
+  }
 
   for method in @methods {
     if @place_by(method, frame) is some(fit) { return fit }
