@@ -33,6 +33,8 @@
   beyond it takes no size lower, so the device is unserved there unless rounding down meets it.
 - The smallest compromise is the frame nearest in shape that an allowed method suits, and the larger
   of two as near. `--allow`'s order only chooses among the methods for that frame.
+- If no allowed method suits a frame, but it's within half a pixel, it's used as `rounding`. Only
+  `--allow none` rules that out.
 - Sizes are sought in square pixels, and in the source's own if the device takes them. The nearer
   shape wins, unless its kind of pixel loses more lines than the slack allows and the other size's
   picture does have more lines.

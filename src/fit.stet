@@ -95,6 +95,17 @@ pub fn Fit.exact(source: Source, frame: Frame, pixel: PixelShape) -> Fit {
   Fit { source, frame, pixel, kept, picture: Area { size: frame }, compromise: :exact }
 }
 
+// Scales the whole source to fill the frame. Returns none if that would enlarge it, or leave it
+// more than half a pixel out of shape.
+pub fn Fit.scaled(source: Source, frame: Frame, pixel: PixelShape) -> Fit? {
+  proved require is_usual(pixel, source)
+
+  if not frame.fits_in(source.frame) or not is_near_enough(source, frame, pixel) { return none }
+  compromise = unaltered(source, frame, pixel)
+  kept = Area { size: source.frame }
+  Fit { source, frame, pixel, kept, picture: Area { size: frame }, compromise }
+}
+
 // Scales the whole source until it touches two sides of the frame. Returns none if that would
 // enlarge it, or leave less than half a pixel of it.
 pub fn Fit.padded(source: Source, frame: Frame, pixel: PixelShape) -> Fit? {
@@ -129,14 +140,20 @@ pub fn Fit.reshaped(source: Source, frame: Frame, from: PixelShape, limit: Pixel
   shape = source.displayed_shape()
   needed = Ratio(shape.numerator * frame.height, shape.denominator * frame.width)
   pixel = needed.approximate(limit)
-  error = i128(pixel.numerator) * needed.denominator - i128(pixel.denominator) * needed.numerator
-  tolerance = max(pixel.numerator * shape.denominator, pixel.denominator * shape.numerator)
-  if 2 * error.abs() > tolerance { return none }
+  if not is_near_enough(source, frame, pixel) { return none }
 
   is_new = not pixel.has_value_of(geometry.square) and not pixel.has_value_of(source.pixel)
   compromise: Compromise = if is_new { :new_pixel(from) } else { unaltered(source, frame, pixel) }
   kept = Area { size: source.frame }
   Fit { source, frame, pixel, kept, picture: Area { size: frame }, compromise }
+}
+
+// Whether the frame is within half a column, or half a row, of the source's displayed shape.
+fn is_near_enough(source: Source, frame: Frame, pixel: PixelShape) -> Bool {
+  shape = source.displayed_shape()
+  column = i128(pixel.numerator) * shape.denominator
+  row = i128(pixel.denominator) * shape.numerator
+  2 * (frame.width * column - frame.height * row).abs() <= max(column, row)
 }
 
 // Names a size that has no crop, no bars and no new pixel shape.

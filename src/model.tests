@@ -186,7 +186,10 @@ fn Model.answer_for(self, frame: Frame) -> Answer? {
     if answer is not none { return answer }
   }
 
-  none
+  is_near = is_close((frame.height * @columns, @rows), frame.width)
+    or is_close((frame.width * @rows, @columns), frame.height)
+  if @case.policy.methods.is_empty() or not is_near { return none }
+  @whole(frame, @pixel, :rounding)
 }
 
 data Rank { mismatch: Pair, area: Int }

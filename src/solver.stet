@@ -259,20 +259,20 @@ fn Search.nearest_fit(self, window: Window) -> Fit? {
 
 fn Search.place_in(self, frame: Frame) -> Fit? {
   claim if result is some(fit) { fit.frame == frame and @allows(fit) }
-  claim (result is not none) == any method in @methods { @place_by(method, frame) is not none }
 
   // Unless sizes have to be exact, a frame that only needs rounding is never passed over.
-  claim if not @methods.is_empty()
-      and frame.fits_in(@source.frame)
-      and is_within_half_a_pixel(@source.frame, @source.pixel, frame, @pixel) {
-    result is not none
-  }
+  spec may_round = not @methods.is_empty()
+    and frame.fits_in(@source.frame)
+    and is_within_half_a_pixel(@source.frame, @source.pixel, frame, @pixel)
+  claim (result is not none)
+    == (may_round or any method in @methods { @place_by(method, frame) is not none })
 
   for method in @methods {
     if @place_by(method, frame) is some(fit) { return fit }
   }
 
-  none
+  // A crop is counted in the source's finer pixels, so it may be refused where rounding will do.
+  if @methods.is_empty() { none } else { Fit.scaled(@source, frame, @pixel) }
 }
 
 fn Search.place_by(self, method: Method, frame: Frame) -> Fit? {
