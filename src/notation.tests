@@ -44,6 +44,10 @@ expect devices(["tv", "tv:mod=2"]) fails Mistake {
   message: `--device "tv:mod=2": another device has that name`,
 }
 
+test "a stray space doesn't make a new device" {
+  expect devices(["tv:mod=16", "tv "]) fails Mistake { .. }
+}
+
 test "no text makes a reader panic" (text: Text) {
   _ = source_frame(text) catch _ { Frame(1, 1) }
   _ = pixel_shape(text) catch _ { geometry.square }
