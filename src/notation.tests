@@ -48,6 +48,32 @@ test "a stray space doesn't make a new device" {
   expect devices(["tv:mod=16", "tv "]) fails Mistake { .. }
 }
 
+// Spaces of three widths, a zero-width space, a word joiner, a soft hyphen and a byte-order mark.
+const unseen = ["", " ", "\u{a0}", "\u{3000}", "\u{200b}", "\u{2060}", "\u{ad}", "\u{feff}"]
+
+test "two names are accepted just if a reader can tell them apart" {
+  spellings = [
+    ["tv", "t\u{200b}v"],
+    ["TV", "T\u{ad}V"],
+    ["t v", "t\u{a0}v"],
+    ["t\u{e9}l\u{e9}", "te\u{301}le\u{301}"],
+    ["tele", "te\u{2060}le"],
+  ]
+
+  (one, other) = (each(0..spellings.size), each(0..spellings.size))
+  name = spellings[other][each(0, 1)]
+  for start in unseen {
+    for end in unseen {
+      count = (devices([spellings[one][0], "{start}{name}{end}:mod=2"]).size) catch _ { 0 }
+      expect count == if one == other { 0 } else { 2 }
+    }
+  }
+}
+
+test "a name has to have something to see" {
+  expect devices(["{each(unseen)}{each(unseen)}:mod=2"]) fails Mistake { .. }
+}
+
 test "no text makes a reader panic" (text: Text) {
   _ = source_frame(text) catch _ { Frame(1, 1) }
   _ = pixel_shape(text) catch _ { geometry.square }
