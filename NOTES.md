@@ -45,4 +45,5 @@
 - `--share` takes the devices in order, and puts each with the first group that still has a size. So
   it may not find the fewest sizes. A device with no size of its own joins no group.
 - A target's sizes are printed largest first. Percentages are rounded up, so none shows as 0.
-- Device names have to differ, and have no colon, comma, `=` or control character.
+- A device's name has something visible, and no colon, comma, `=` or control character. Names have
+  to differ by more than extra spaces, invisible characters or how an accent was typed.

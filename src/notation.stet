@@ -1,4 +1,5 @@
 // Reads the values on the command line, and checks their ranges.
+import unicode
 import ./device { Demands, Device }
 import ./geometry { Area, Frame, Offset, PixelShape, Pixels }
 import ./ladder { Target }
@@ -81,10 +82,10 @@ pub fn methods(text: Str) -> List<Method> {
 }
 
 pub fn devices(texts: [Text]) -> List<Device> {
-  var all = List<Device>()
+  var all = List<Device>(), names = Set<Text>()
   for text in texts {
     next = parse_device(text) catch e { fail mistake("--device", text, e.message) }
-    if all.any(earlier => earlier.name == next.name) {
+    if not names.add(appearance(next.name)) {
       fail mistake("--device", text, "another device has that name")
     }
 
@@ -94,12 +95,22 @@ pub fn devices(texts: [Text]) -> List<Device> {
   all
 }
 
+// Returns what a reader of the table sees of a name. Unlike `unicode.name_key`, it keeps the case.
+fn appearance(name: Str) -> Text {
+  var visible = ""
+  for c in name.chars {
+    if not unicode.is_default_ignorable(c) { visible.push_char(c) }
+  }
+
+  unicode.nfc(unicode.words(visible).join(" "))
+}
+
 // Reads a name and its demands, as in "tv:mod=16x8,max=1920x1080,pixels=any".
 fn parse_device(text: Str) -> Device {
   (name, settings) = text.cut(':')
 
   // This also catches a forgotten colon, which would leave a device with no demands.
-  if name.is_blank() or name.has(',') or name.has('=') {
+  if appearance(name).is_empty() or name.has(',') or name.has('=') {
     fail Mistake { message: "expected NAME or NAME:DEMANDS, with no comma or = in the name" }
   }
 
