@@ -11,6 +11,12 @@
   it for a better shape.
 - **Is a size exact if a new pixel shape restores its displayed shape?** The spec lists that among
   the compromises, so we don't call it exact.
+- **How much may `--share` give up?** There's no limit, so `mod=16` and `mod=15` share 480x240, with
+  11% bars, for a 16:9 film at 360p. It could keep devices apart when sharing passes the slack.
+- **May bars go on all four sides?** We say no, so a 1918x1078 film can't be had in a 1920x1080
+  frame, and a device that takes only that frame is unserved. A bar on each side would serve it.
+- **Do columns matter when choosing between two kinds of pixel?** Only lines do, so a 2:1 anamorphic
+  film can lose half its columns for a slightly nearer shape. The slack could cover both.
 
 ## Rules that must always hold
 1. Every size meets all the limits of the devices listed for it.
@@ -25,8 +31,9 @@
 - Targets, `max` and the slack all count stored pixels, and the slack is measured from the ideal
   size: the largest of the right shape that fits both the target and the source.
 - So a target above the source gets the source's size. Targets with the same outcome share rows.
-- A size goes further below than the slack if a side needs that to reach a multiple. With `--share`,
-  that's the multiple that the devices have in common.
+- A side may round down to a multiple that's beyond the slack, even if the one above would fit, and
+  the other side may then shrink by as large a share. With `--share`, that's the multiple that the
+  devices have in common.
 - A frame may pass the ideal size, up to the next multiple, but never the target. With bars, it may
   be larger than the source.
 - A device's `max` is rounded down to a multiple in the same way, if it's within the slack. One that's

@@ -29,8 +29,8 @@ The operand is the source's size in stored pixels. Sizes and terms run from 1 to
 | `-d`, `--device` | A name and its demands, such as `tv:mod=16x8,max=1920x1080,pixels=any`. Give one or more. |
 | `--pixel 32:27` | The shape of the source's pixels. They're square by default. |
 | `--protect 1900x1000+10+80` | The area that no crop may cut, as size+left+top. A size alone is centered. By default it's the whole picture, so nothing is cropped. |
-| `--slack 5` | How many percent below a target a size may be, for a better shape. |
-| `--allow pixel,crop,pad` | The compromises to use, in order of preference, or `none`. |
+| `--slack 5` | How many percent below a target a size may be, for a better shape. Rounding down to a multiple can take it lower. |
+| `--allow pixel,crop,pad` | The compromises to use, in order of preference, or `none` for exact sizes only. |
 | `--share` | Gives the devices one size for each target where they can share it. Without it, each gets its own best. |
 
 | Demand | Meaning |
@@ -48,13 +48,15 @@ Each size lists every device that can play it, and one of these:
 - `pixels wider` or `narrower`: the whole picture fills the frame, and the `pixel` column has the
   shape to signal.
 
-`distortion` is how far the picture is still squashed or stretched after that.
+`distortion` is how far the picture is still squashed or stretched after that. Each percentage is a
+share of the larger of the two things compared, so 4:3 pixels show as 25% wider than 1:1.
 
 It exits with 0, or with 1 if a target or a device has no size at all, 2 for a mistake on the
-command line and 3 if the output can't be written.
+command line and 3 if the output can't be written. A closed pipe ends it quietly, with 141.
 
 A search takes milliseconds, unless `--allow` leaves out `pad` and nothing fits. It then tries every
-frame, which takes about a second at 8K, and up to a minute or so at 65535 pixels.
+frame, for each device and target. With a wide slack, that can take two seconds at 8K, and minutes at
+65535 pixels.
 
 ## What's proved
 The proofs start from a request that has been read, and end at the table's cells. They cover every
@@ -63,7 +65,7 @@ run that finishes.
 **Each size.** The search checks each frame that it tries, and passes over one that would break a
 rule. Those checks run every time, and are proved to be enough for these:
 - A size is called exact only if its displayed shape equals the source's as a fraction.
-- No picture is enlarged, in width or in height, and no crop cuts into the protected area.
+- No picture is enlarged, in stored columns or rows, and no crop cuts into the protected area.
 - No picture is more than half a pixel from its true shape, in its width or else in its height.
 
 **The ladder,** with or without `--share`:
@@ -74,11 +76,13 @@ rule. Those checks run every time, and are proved to be enough for these:
   unserved only if the search for that device alone finds nothing.
 - A target's sizes come largest first, and none is repeated.
 
-**The choice of size,** without `--share`, if the source's pixels are square or the device doesn't
-take them:
+**The choice of size,** without `--share`. If a device takes an exact size within the slack, in
+square pixels or the source's own, it gets an exact size or else a picture with more lines. If the
+source's pixels are square, or the device doesn't take them, these hold too:
 - If the device takes an exact size within the slack, it gets the largest one.
 - If it takes an inexact frame within the slack that an allowed method suits, it gets a size whose
-  shape is at least as near. Whether a method suits a frame is only tested.
+  shape is at least as near. So it does for a frame that only needs rounding, except with
+  `--allow none`. Whether a method suits a frame is only tested.
 
 **The table's cells:**
 - Each size of each target has a row, a target with no size has `none`, and there are no other rows.
@@ -90,6 +94,7 @@ take them:
   methods, and of the new pixel shape and the place of a crop or bars. Also the reason that's given
   when there's no size. All of it is compared with a slow model that tries every frame, on 10,000
   small cases and 2,000 in real film formats, up to 8K and `pixels=any`.
+- How far below its target a size can be, and that a device whose `max` is within the slack is served.
 - Which devices `--share` puts together, and the size that they get. 1,200 ladders are compared with
   the model's, both with and without it.
 - Reading the command line, and printing: the heading, the columns, the percentages, the lines about
