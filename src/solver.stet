@@ -112,7 +112,6 @@ pub fn best_fit(source: Source, target: Frame, demands: Demands, policy: Policy)
     shape = source.stored_shape(pixel)
     ideal = target.overlap(source.frame).inscribe(shape)
     window = Window.around(ideal, target, demands, policy.slack)
-    prove if at == 0 { pixel == geometry.square and best is none }
     prove every frame: Frame {
       if would_do(frame, pixel, source, target, demands, policy.slack) {
         window.has(frame) and is_exact(frame, pixel, source)

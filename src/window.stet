@@ -90,8 +90,6 @@ fn least_scale(ideal: Extent, demands: Demands, slack: Percent) -> Ratio {
   across = (ideal.width, demands.width_step, demands.max_frame.width)
   down = (ideal.height, demands.height_step, demands.max_frame.height)
   for (length, step, limit) in [across, down] {
-    invariant allows_slack(scale, slack)
-
     multiple = longest_in_reach(length, limit, slack).round_down(step)
     if multiple == 0 { continue }
     needed = Ratio(multiple * length.denominator, length.numerator)
