@@ -36,8 +36,9 @@
   devices have in common.
 - A frame may pass the ideal size, up to the next multiple, but never the target. With bars, it may
   be larger than the source.
-- A device's `max` is rounded down to a multiple in the same way, if it's within the slack. One that's
-  beyond it takes no size lower, so the device is unserved there unless rounding down meets it.
+- A device's `max` is rounded down to a multiple in the same way, if it's within the slack. One
+  that's beyond it takes no size lower, so the device is unserved there unless rounding down meets
+  it.
 - The smallest compromise is the frame nearest in shape that an allowed method suits, and the larger
   of two as near. `--allow`'s order only chooses among the methods for that frame.
 - If no allowed method suits a frame, but it's within half a pixel, it's used as `rounding`. Only
