@@ -15,8 +15,9 @@
   11% bars, for a 16:9 film at 360p. It could keep devices apart when sharing passes the slack.
 - **May bars go on all four sides?** We say no, so a 1918x1078 film can't be had in a 1920x1080
   frame, and a device that takes only that frame is unserved. A bar on each side would serve it.
-- **Do columns matter when choosing between two kinds of pixel?** Only lines do, so a 2:1 anamorphic
-  film can lose half its columns for a slightly nearer shape. The slack could cover both.
+- **Do columns matter when choosing between two kinds of pixel?** Only lines do, so at 480p a
+  1440x1060 film with 4:3 pixels gets 656x480 and not 864x480, for a shape that's 0.03% nearer. The
+  slack could cover columns too.
 
 ## Rules that must always hold
 1. Every size meets all the limits of the devices listed for it.
