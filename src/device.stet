@@ -1,4 +1,5 @@
 // What a device demands of the video that it plays.
+import ./chroma { Chroma }
 import ./geometry { Frame, PixelShape, Pixels }
 import ./ratio
 
@@ -37,6 +38,16 @@ pub fn Demands.combined(self, other: Demands) -> Demands? {
     max_frame: @max_frame.overlap(other.max_frame),
     max_pixel_term: min(@max_pixel_term, other.max_pixel_term),
   }
+}
+
+// Adds the demand that a frame's sides are whole steps. Returns none if no frame's can be.
+pub fn Demands.in_steps_of(self, chroma: Chroma) -> Demands? {
+  claim every frame: Frame, pixel: PixelShape {
+    (result is some(stepped) and stepped.accept(frame, pixel))
+      == (@accept(frame, pixel) and chroma.divides(frame))
+  }
+
+  @combined(Demands { ..self, width_step: chroma.across, height_step: chroma.down })
 }
 
 fn common_multiple(a: Pixels, b: Pixels) -> Pixels? {

@@ -170,7 +170,7 @@ fn device_argument(device: Device) -> Text {
 }
 
 fn command_line(request: Request) -> Text {
-  Source { frame, pixel, protected } = request.source
+  Source { frame, pixel, protected, .. } = request.source
   Policy { slack, methods } = request.policy
   allowed = if methods.is_empty() { "none" } else { methods.map(method => method.name).join(",") }
   var line = "{frame} --pixel {pixel} --slack {slack} --allow {allowed}"

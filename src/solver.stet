@@ -76,6 +76,7 @@ pub fn best_fit(source: Source, target: Frame, demands: Demands, policy: Policy)
   spec ideal_size = target.overlap(source.frame).inscribe(true_shape)
   claim every frame: Frame {
     if is_square_only
+        and source.chroma.divides(frame)
         and is_close(frame, ideal_size, target, demands, policy.slack)
         and not frame.shape().has_value_of(true_shape)
         and in_square.place_in(frame) is not none {
@@ -83,6 +84,7 @@ pub fn best_fit(source: Source, target: Frame, demands: Demands, policy: Policy)
     }
   }
 
+  stepped = demands.in_steps_of(source.chroma) else fail Refusal.no_frame
   var best: Candidate? = none, refusal = Refusal.no_frame
   for at, pixel in starting_pixels(source, demands) {
     invariant if at == 0 { best is none }
@@ -102,6 +104,7 @@ pub fn best_fit(source: Source, target: Frame, demands: Demands, policy: Policy)
 
     invariant every frame: Frame {
       if at == 1
+          and source.chroma.divides(frame)
           and is_close(frame, ideal_size, target, demands, policy.slack)
           and not frame.shape().has_value_of(true_shape)
           and in_square.place_in(frame) is not none {
@@ -111,7 +114,7 @@ pub fn best_fit(source: Source, target: Frame, demands: Demands, policy: Policy)
 
     shape = source.stored_shape(pixel)
     ideal = target.overlap(source.frame).inscribe(shape)
-    window = Window.around(ideal, target, demands, policy.slack)
+    window = Window.around(ideal, target, stepped, policy.slack)
     prove every frame: Frame {
       if would_do(frame, pixel, source, target, demands, policy.slack) {
         window.has(frame) and is_exact(frame, pixel, source)
@@ -142,12 +145,14 @@ pub spec fn meets_limits(fit: Fit, demands: Demands) -> Bool {
 
 pub spec fn is_size_for(fit: Fit, source: Source, target: Frame, policy: Policy) -> Bool {
   fit.source == source
+    and source.chroma.divides(fit.frame)
     and fit.frame.width <= target.width
     and fit.frame.height <= target.height
     and is_allowed(fit, policy.methods)
 }
 
-// Whether, in these pixels, the frame is exact, meets the demands and is within the slack.
+// Whether, in these pixels, the frame is exact, is whole steps, meets the demands and is within the
+// slack.
 spec fn would_do(
   frame: Frame,
   pixel: PixelShape,
@@ -157,6 +162,7 @@ spec fn would_do(
   slack: Percent,
 ) -> Bool {
   is_exact(frame, pixel, source)
+    and source.chroma.divides(frame)
     and demands.accept(frame, pixel)
     and nearly_fills(frame, target.overlap(source.frame), slack)
 }

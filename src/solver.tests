@@ -1,4 +1,5 @@
 import ./cases { Case }
+import ./chroma { Chroma }
 import ./geometry { Area }
 
 const hd = Source(Frame(1920, 1080))
@@ -100,6 +101,36 @@ test "if the nearest frames need pixels that the device can't take, one further 
   expect fit.frame == Frame(1856, 1056) and fit.pixel == Ratio(88, 87)
 }
 
+test "a size is sought as if the device also demanded the chroma's steps" {
+  by_5 = Demands { width_step: 5, height_step: 5 }
+  (chroma, frame) = each(
+    (Chroma.yuv444, Frame(230, 115)),
+    (Chroma.yuv422, Frame(230, 115)),
+    (Chroma.yuv420, Frame(220, 110)),
+  )
+  wide = Source { ..Source(Frame(400, 200)), chroma }
+  expect best_fit(wide, Frame(230, 230), by_5, exact_only).frame == frame
+
+  tall = Source { ..Source(Frame(200, 400)), chroma: :yuv422 }
+  expect best_fit(tall, Frame(230, 230), by_5, exact_only).frame == Frame(110, 220)
+}
+
+test "a device has no size if its mod and the step have no multiple in range" {
+  source = Source(Frame(65_535, 2))
+  widest = Demands { width_step: 65_535 }
+  expect best_fit(source, source.frame, widest, exact_only).frame == source.frame
+  expect best_fit(
+    Source { ..source, chroma: :yuv420 },
+    source.frame,
+    widest,
+    exact_only,
+  ) fails :no_frame
+}
+
+fn least_side(mod: Int, step: Int) -> Int {
+  if mod % step == 0 { mod } else { mod * step }
+}
+
 test "with padding, any source of any size gets a frame that the device accepts" (
   source: Source,
   target: Frame,
@@ -109,9 +140,10 @@ test "with padding, any source of any size gets a frame that the device accepts"
   policy = Policy { slack, methods: [:pixel, :crop, :pad] }
   roomy = Demands { ..demands, max_frame: geometry.largest_frame }
   fit = best_fit(source, target, roomy, policy) catch _ {
-    // The only excuse is a picture that's smaller than one step.
+    // The only excuse is a picture that's smaller than any frame.
     ideal = target.overlap(source.frame).inscribe(source.stored_shape(geometry.square))
-    expect ideal.width.floor() < roomy.width_step or ideal.height.floor() < roomy.height_step
+    expect ideal.width.floor() < least_side(roomy.width_step, source.chroma.across)
+      or ideal.height.floor() < least_side(roomy.height_step, source.chroma.down)
     return
   }
 

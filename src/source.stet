@@ -1,8 +1,11 @@
 // The film that the ladder is made from.
+import ./chroma { Chroma }
 import ./geometry { Area, Frame, PixelShape }
 import ./ratio { Ratio }
 
-pub data Source { frame: Frame, pixel: PixelShape, protected: Area } where frame.holds(protected)
+// `chroma` is how the film is cut and encoded. Its own sides needn't be whole steps.
+pub data Source { frame: Frame, pixel: PixelShape, protected: Area, chroma: Chroma = :yuv444 }
+  where frame.holds(protected)
 
 // Returns a source whose whole picture is protected.
 pub fn Source.new(frame: Frame, pixel: PixelShape = geometry.square) -> Source {
