@@ -1,12 +1,13 @@
 // How a source is placed in a frame. Only this module makes a Fit, so its claims hold for every
 // size that's printed.
+import ./chroma { Chroma, Step }
 import ./geometry { Area, Frame, PixelShape, Pixels }
 import ./ratio { Ratio }
 import ./source { Source }
 
 pub type Compromise =
   | exact
-  | rounding  // the frame is within half a pixel of the right shape as it is
+  | rounding  // the frame is within half a step of the right shape as it is
   | new_pixel(in_place_of: PixelShape)
   | crop
   | padding
@@ -41,8 +42,11 @@ pub type Fit {
   claim covers(@kept, @source.protected)
   // What's kept is in the source, and the frame shows all of it.
   claim covers(Area { size: @source.frame }, @kept) and covers(Area { size: @frame }, @picture)
-  // No picture is squashed or stretched by more than half a pixel.
-  claim is_within_half_a_pixel(@kept.size, @source.pixel, @picture.size, @pixel)
+  // No picture is squashed or stretched by more than half a step.
+  claim is_within_half_a_step(@kept.size, @source.pixel, @picture.size, @pixel, @source.chroma)
+  // Each cut and each bar is whole steps.
+  claim leaves_whole_steps(@kept, @source.frame, @source.chroma)
+  claim leaves_whole_steps(@picture, @frame, @source.chroma)
 
 // Square pixels and the source's own aren't a compromise.
 pub spec fn is_usual(pixel: PixelShape, source: Source) -> Bool {
@@ -66,23 +70,32 @@ pub spec fn covers(outer: Area, inner: Area) -> Bool {
     and inner.top + inner.size.height <= outer.top + outer.size.height
 }
 
+pub spec fn leaves_whole_steps(area: Area, frame: Frame, chroma: Chroma) -> Bool {
+  area.left % chroma.across == 0
+    and area.top % chroma.down == 0
+    and (frame.width - area.size.width - area.left) % chroma.across == 0
+    and (frame.height - area.size.height - area.top) % chroma.down == 0
+}
+
 // This is 0 if the two are displayed in the same shape, and positive if `to` looks wider.
 pub spec fn skew(from: Frame, from_pixel: PixelShape, to: Frame, to_pixel: PixelShape) -> Int {
   (to.width * to_pixel.numerator) * (from.height * from_pixel.denominator)
     - (to.height * to_pixel.denominator) * (from.width * from_pixel.numerator)
 }
 
-// Whether a change of at most half a pixel, to the width or the height of `to`, leaves no skew.
-pub spec fn is_within_half_a_pixel(
+// Whether a change of at most half a step, to the width or the height of `to`, leaves no skew.
+pub spec fn is_within_half_a_step(
   from: Frame,
   from_pixel: PixelShape,
   to: Frame,
   to_pixel: PixelShape,
+  chroma: Chroma,
 ) -> Bool {
   skew_of_a_column = to_pixel.numerator * (from.height * from_pixel.denominator)
   skew_of_a_row = to_pixel.denominator * (from.width * from_pixel.numerator)
+  skew_of_a_step = max(chroma.across * skew_of_a_column, chroma.down * skew_of_a_row)
   error = 2 * skew(from, from_pixel, to, to_pixel)
-  -skew_of_a_column <= error <= skew_of_a_column or -skew_of_a_row <= error <= skew_of_a_row
+  -skew_of_a_step <= error <= skew_of_a_step
 }
 
 pub fn Fit.exact(source: Source, frame: Frame, pixel: PixelShape) -> Fit {
@@ -96,7 +109,7 @@ pub fn Fit.exact(source: Source, frame: Frame, pixel: PixelShape) -> Fit {
 }
 
 // Scales the whole source to fill the frame. Returns none if that would enlarge it, or leave it
-// more than half a pixel out of shape.
+// more than half a step out of shape.
 pub fn Fit.scaled(source: Source, frame: Frame, pixel: PixelShape) -> Fit? {
   proved require is_usual(pixel, source)
 
@@ -107,15 +120,15 @@ pub fn Fit.scaled(source: Source, frame: Frame, pixel: PixelShape) -> Fit? {
 }
 
 // Scales the whole source until it touches two sides of the frame. Returns none if that would
-// enlarge it, or leave less than half a pixel of it.
+// enlarge it, or round it to nothing.
 pub fn Fit.padded(source: Source, frame: Frame, pixel: PixelShape) -> Fit? {
   proved require is_usual(pixel, source)
 
-  size = try largest_inside(frame, pixel, source.displayed_shape())
+  size = try largest_inside(frame, pixel, source.displayed_shape(), source)
   if not size.fits_in(source.frame) { return none }
   compromise = if size == frame { unaltered(source, frame, pixel) } else { :padding }
   kept = Area { size: source.frame }
-  Fit { source, frame, pixel, kept, picture: frame.center(size), compromise }
+  Fit { source, frame, pixel, kept, picture: source.chroma.center(size, frame), compromise }
 }
 
 // Cuts the source to the frame's shape, and fills the frame. Returns none if that would enlarge it,
@@ -124,7 +137,7 @@ pub fn Fit.cropped(source: Source, frame: Frame, pixel: PixelShape) -> Fit? {
   proved require is_usual(pixel, source)
 
   if not can_fill(source, frame, pixel) { return none }
-  size = try largest_inside(source.frame, source.pixel, frame.displayed_shape(pixel))
+  size = try largest_inside(source.frame, source.pixel, frame.displayed_shape(pixel), source)
   compromise = if size == source.frame { unaltered(source, frame, pixel) } else { :crop }
   kept = try source.keep(size)
   Fit { source, frame, pixel, kept, picture: Area { size: frame }, compromise }
@@ -148,12 +161,13 @@ pub fn Fit.reshaped(source: Source, frame: Frame, from: PixelShape, limit: Pixel
   Fit { source, frame, pixel, kept, picture: Area { size: frame }, compromise }
 }
 
-// Whether the frame is within half a column, or half a row, of the source's displayed shape.
+// Whether the frame is within half a step, across or down, of the source's displayed shape.
 fn is_near_enough(source: Source, frame: Frame, pixel: PixelShape) -> Bool {
   shape = source.displayed_shape()
   column = i128(pixel.numerator) * shape.denominator
   row = i128(pixel.denominator) * shape.numerator
-  2 * (frame.width * column - frame.height * row).abs() <= max(column, row)
+  step = max(source.chroma.across * column, source.chroma.down * row)
+  2 * (frame.width * column - frame.height * row).abs() <= step
 }
 
 // Names a size that has no crop, no bars and no new pixel shape.
@@ -174,24 +188,35 @@ fn can_fill(source: Source, frame: Frame, pixel: PixelShape) -> Bool {
     and not tallest.is_below(Ratio(frame.height * pixel.denominator, pixel.numerator))
 }
 
-// Returns the largest part of the frame that's displayed in this shape, to the nearest pixel.
-fn largest_inside(frame: Frame, pixel: PixelShape, shape: Ratio) -> Frame? {
+// Returns the largest part of the frame that's displayed in this shape, with what's left over
+// rounded to the nearest step.
+fn largest_inside(frame: Frame, pixel: PixelShape, shape: Ratio, source: Source) -> Frame? {
+  column = i128(pixel.numerator) * shape.denominator
+  row = i128(pixel.denominator) * shape.numerator
   if shape.is_below(frame.displayed_shape(pixel)) {
-    width = nearest_pixels(
-      i128(frame.height) * pixel.denominator * shape.numerator,
-      i128(pixel.numerator) * shape.denominator,
-    )
+    width =
+      shorten(frame.width, frame.height * row, column, source.chroma.across, source.frame.width)
     Frame(try width, frame.height)
   } else {
-    height = nearest_pixels(
-      i128(frame.width) * pixel.numerator * shape.denominator,
-      i128(pixel.denominator) * shape.numerator,
-    )
+    height =
+      shorten(frame.height, frame.width * column, row, source.chroma.down, source.frame.height)
     Frame(frame.width, try height)
   }
 }
 
-// A half rounds up, which keeps more of the picture.
-fn nearest_pixels(numerator: i128, denominator: i128) -> Pixels? {
-  Pixels.of(Int((2 * numerator + denominator) / (2 * denominator)))
+// Takes whole steps off a side, to leave the length that's nearest to the fraction. A tie keeps
+// more of the picture, unless the step is 2 and that's longer than the source's side.
+fn shorten(
+  side: Pixels,
+  numerator: i128,
+  denominator: i128,
+  step: Step,
+  source_side: Pixels,
+) -> Pixels? {
+  excess = side * denominator - numerator
+  unit = step * denominator
+  steps = (2 * excess + unit - 1) / (2 * unit)
+  length = side - Int(steps) * step
+  is_tie = 2 * excess == (2 * steps + 1) * unit
+  Pixels.of(if is_tie and step == 2 and length > source_side { length - step } else { length })
 }

@@ -76,3 +76,58 @@ test "the source's pixel in lower terms isn't a new shape" {
   expect fit?.pixel == Ratio(11, 1) and fit?.compromise == :exact
   expect Fit.reshaped(source, Frame(30, 1), source.pixel, 22)?.compromise == :rounding
 }
+
+fn film(width: Pixels, height: Pixels, chroma: Chroma) -> Source {
+  Source { ..Source(Frame(width, height)), chroma }
+}
+
+test "bars are whole steps, with an odd one at the right or the bottom" {
+  (in_420, in_422) = (film(1920, 1080, :yuv420), film(1920, 1080, :yuv422))
+  expect padded(in_420, Frame(864, 480))?.picture == Area { left: 4, size: Frame(854, 480) }
+  expect padded(in_422, Frame(864, 480))?.picture == Area { left: 4, size: Frame(854, 480) }
+  expect padded(in_420, Frame(1280, 726))?.picture == Area { top: 2, size: Frame(1280, 720) }
+  expect padded(in_422, Frame(1280, 726))?.picture == Area { top: 3, size: Frame(1280, 720) }
+}
+
+test "a tie keeps more picture, unless the step is 2 and that would enlarge it" {
+  expect padded(film(1920, 1080, :yuv420), Frame(848, 480))?.picture.size == Frame(848, 478)
+  expect padded(film(1920, 817, :yuv420), hd.frame)?.picture.size == Frame(1920, 816)
+  expect padded(film(1919, 1080, :yuv422), hd.frame)?.picture.size == Frame(1918, 1080)
+  expect padded(film(1920, 1, :yuv420), hd.frame) is none
+
+  // Six square columns call for 7.5 rows, and the source has 7. That's a tie only in steps of 1.
+  narrow = Source { ..film(7, 7, each(Chroma.all)), pixel: Ratio(4, 5) }
+  expect padded(narrow, Frame(6, 10)) is none
+}
+
+fn kept_in_420(source: Frame, protected: Area, frame: Frame) -> Area? {
+  Fit.cropped(Source { ..Source(source), protected, chroma: :yuv420 }, frame, geometry.square)?.kept
+}
+
+test "a crop moves aside by whole steps, or doesn't suit the frame" {
+  (flat, frame, size) = (Frame(1998, 1080), Frame(656, 352), Frame(1998, 1072))
+  most = Frame(1998, 1060)
+  expect kept_in_420(flat, Area { top: 10, size: most }, frame) == Area { top: 4, size }
+  expect kept_in_420(flat, Area { top: 3, size: most }, frame) == Area { top: 2, size }
+  expect kept_in_420(flat, Area { top: 17, size: most }, frame) == Area { top: 6, size }
+  expect kept_in_420(flat, Area { top: 3, size }, frame) is none
+}
+
+test "cuts of whole steps leave an odd side odd" {
+  middle = Area { left: 900, size: Frame(1, 1) }
+  expect kept_in_420(Frame(1919, 1080), middle, Frame(640, 480))
+    == Area { left: 238, size: Frame(1441, 1080) }
+}
+
+test "rounding and new pixel shapes may be half a step out, across or down" {
+  // This is 1.8 columns, or just one row, from 16:9.
+  frame = Frame(1904, 1072)
+  source = Source { ..hd, chroma: each(Chroma.all) }
+  is_near = source.chroma is :yuv420
+  expect (Fit.scaled(source, frame, geometry.square) is not none) == is_near
+  expect (Fit.reshaped(source, frame, geometry.square, 255) is not none) == is_near
+
+  upright = film(1080, 1920, source.chroma)
+  expect (Fit.scaled(upright, frame.transposed(), geometry.square) is none)
+    == (source.chroma is :yuv444)
+}

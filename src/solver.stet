@@ -1,6 +1,6 @@
 // Chooses the best size for one target and one set of demands.
 import ./device { Demands }
-import ./fit { Fit, is_starting_pixel, is_within_half_a_pixel, skew }
+import ./fit { Fit, is_starting_pixel, is_within_half_a_step, skew }
 import ./geometry { Extent, Frame, Nearness, PixelShape }
 import ./ratio { Ratio }
 import ./source { Source }
@@ -268,7 +268,7 @@ fn Search.place_in(self, frame: Frame) -> Fit? {
   // Unless sizes have to be exact, a frame that only needs rounding is never passed over.
   spec may_round = not @methods.is_empty()
     and frame.fits_in(@source.frame)
-    and is_within_half_a_pixel(@source.frame, @source.pixel, frame, @pixel)
+    and is_within_half_a_step(@source.frame, @source.pixel, frame, @pixel, @source.chroma)
   claim (result is not none)
     == (may_round or any method in @methods { @place_by(method, frame) is not none })
 

@@ -1,6 +1,6 @@
 // The film that the ladder is made from.
-import ./chroma { Chroma }
-import ./geometry { Area, Frame, PixelShape }
+import ./chroma { Chroma, Step }
+import ./geometry { Area, Frame, Offset, PixelShape }
 import ./ratio { Ratio }
 
 // `chroma` is how the film is cut and encoded. Its own sides needn't be whole steps.
@@ -33,17 +33,23 @@ pub fn Source.stored_shape(self, pixel: PixelShape) -> Ratio {
   lowest
 }
 
-// Places an area of this size as near the center as it can be while it covers the protected area.
+// Places an area of this size, by whole steps, as near the center as it can be while it covers the
+// protected area.
 pub fn Source.keep(self, size: Frame) -> Area? {
   require size.fits_in(@frame)
 
-  if not @protected.size.fits_in(size) { return none }
-  centered = @frame.center(size)
+  Area { left, top, .. } = @chroma.center(size, @frame)
   Area {
-    left: centered.left.clamp(@protected.right() - size.width, @protected.left),
-    top: centered.top.clamp(@protected.bottom() - size.height, @protected.top),
+    left: try move_between(left, @protected.right() - size.width, @protected.left, @chroma.across),
+    top: try move_between(top, @protected.bottom() - size.height, @protected.top, @chroma.down),
     size,
   }
+}
+
+// Moves the offset by the fewest whole steps that put it in the range. Returns none if none do.
+fn move_between(offset: Offset, low: Int, high: Offset, step: Step) -> Offset? {
+  (first, last) = (max(low, 0).round_up(step), high.round_down(step))
+  if first > last { none } else { offset.clamp(first, last) }
 }
 
 const dvd = Source(Frame(720, 480), Ratio(32, 27))
