@@ -1,6 +1,7 @@
 // Random cases for the tests. Generated numbers lean toward the ends of their ranges, so a seed
 // picks each case.
 import random { Rng }
+import ./chroma { Chroma }
 import ./device { Demands, Device }
 import ./geometry { Area, Frame }
 import ./ladder { Request, Target }
@@ -11,14 +12,14 @@ import ./source { Source }
 pub data Case { source: Source, target: Frame, demands: Demands, policy: Policy }
 
 // In a small case, ties and pictures of a pixel or two are common.
-pub fn small(seed: u64) -> Case {
+pub fn small(seed: u64, chroma: Chroma) -> Case {
   var rng = random.new(seed)
   frame = Frame(1 + rng.below(48), 1 + rng.below(48))
   pixels = [Ratio(1, 1), Ratio(1, 1), Ratio(4, 3), Ratio(8, 9), Ratio(16, 15), Ratio(1, 2)]
   protected = protected_area(edit rng, frame, margins: 8)
   methods = some_methods(edit rng)
   Case {
-    source: Source { frame, pixel: pixels[rng.below(6)], protected },
+    source: Source { frame, pixel: pixels[rng.below(6)], protected, chroma },
     target: Frame(1 + rng.below(60), 1 + rng.below(60)),
     demands: Demands {
       width_step: 1 + rng.below(6),
@@ -60,7 +61,7 @@ const boxes = [
 ]
 
 // A film in a real format, with the targets and demands that a real service has.
-pub fn film(seed: u64) -> Case {
+pub fn film(seed: u64, chroma: Chroma) -> Case {
   var rng = random.new(seed)
   (full, pixel) = pick(edit rng, formats)
   trimmed = Frame(full.width - rng.below(32), full.height - rng.below(140))
@@ -70,7 +71,7 @@ pub fn film(seed: u64) -> Case {
   step = pick(edit rng, [1, 2, 4, 6, 8, 10, 16, 16, 16, 32, 64])
   unlimited = geometry.largest_frame
   Case {
-    source: Source { frame, pixel, protected },
+    source: Source { frame, pixel, protected, chroma },
     target: pick(edit rng, [box, Frame(unlimited.width, box.height)]),
     demands: Demands {
       width_step: step,
@@ -89,11 +90,16 @@ pub fn film(seed: u64) -> Case {
 }
 
 // Takes a request's source from one case, and each of its targets and devices from another.
-pub fn request(seed: u64, case: fn(u64) -> Case, shares_sizes: Bool) -> Request {
+pub fn request(
+  seed: u64,
+  case: fn(u64, Chroma) -> Case,
+  chroma: Chroma,
+  shares_sizes: Bool,
+) -> Request {
   var rng = random.new(seed)
-  Case { source, policy, .. } = case(seed)
+  Case { source, policy, .. } = case(seed, chroma)
   targets = List.filled_by(1 + rng.below(3), _ => {
-    frame = case(u64(rng.below(1 << 32))).target
+    frame = case(u64(rng.below(1 << 32)), chroma).target
     name = if frame.width == geometry.max_pixels {
       "{frame.height}p"
     } else {
@@ -104,7 +110,7 @@ pub fn request(seed: u64, case: fn(u64) -> Case, shares_sizes: Bool) -> Request 
   })
 
   devices = List.filled_by(1 + rng.below(5), index => {
-    Device { name: "d{index}", demands: case(u64(rng.below(1 << 32))).demands }
+    Device { name: "d{index}", demands: case(u64(rng.below(1 << 32)), chroma).demands }
   })
 
   Request { source, targets, devices, policy, shares_sizes }

@@ -1,5 +1,6 @@
 // Compares whole ladders, shared or not, with ones that are built from the slow model's sizes.
 import ./cases { Case }
+import ./chroma { Chroma }
 import ./device { Demands, Device }
 import ./fit { Compromise }
 import ./geometry { Frame, Pixels }
@@ -86,14 +87,15 @@ fn compare(request: Request) -> List<Compromise> {
 
 test "small ladders agree with the model" {
   set_time_limit(120s)
-  shares_sizes = each(false, true)
-  requests = List.filled_by(1000, seed => cases.request(u64(seed), cases.small, shares_sizes))
+  (chroma, shares_sizes) = (each(Chroma.all), each(false, true))
+  requests =
+    List.filled_by(1000, seed => cases.request(u64(seed), cases.small, chroma, shares_sizes))
   expect model.rarest_count(requests.flat_map(compare)) > 10
 }
 
 test "ladders for real films agree with the model" {
   set_time_limit(120s)
-  shares_sizes = each(false, true)
-  requests = List.filled_by(200, seed => cases.request(u64(seed), cases.film, shares_sizes))
+  (chroma, shares_sizes) = (each(Chroma.all), each(false, true))
+  requests = List.filled_by(200, seed => cases.request(u64(seed), cases.film, chroma, shares_sizes))
   expect model.rarest_count(requests.flat_map(compare)) > 10
 }

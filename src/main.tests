@@ -201,8 +201,8 @@ test "a printed table keeps the spec's rules, and reads back as its ladder" with
     var printed = List<Compromise>()
     for seed in 0..400 {
       shares_sizes = seed % 2 == 0
-      printed += check_command(cases.request(u64(seed), cases.small, shares_sizes))
-      printed += check_command(cases.request(u64(seed), cases.film, shares_sizes))
+      printed += check_command(cases.request(u64(seed), cases.small, :yuv444, shares_sizes))
+      printed += check_command(cases.request(u64(seed), cases.film, :yuv444, shares_sizes))
     }
 
     expect model.rarest_count(printed) > 50

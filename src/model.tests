@@ -1,6 +1,7 @@
 // Compares the solver with a slow model that tries every frame, crop and pixel shape. The model
 // uses no common divisors or continued fractions, and none of the solver's functions.
 import ./cases { Case }
+import ./chroma { Chroma }
 import ./fit { Compromise, Fit }
 import ./geometry { Area, Frame }
 import ./ratio { Ratio }
@@ -40,6 +41,19 @@ fn Model.new(case: Case, pixel: Ratio) -> Model {
   Model { case, pixel, columns, rows }
 }
 
+// These are from the requirements, and not from the program's own table.
+fn Model.step_across(self) -> Int {
+  if @case.source.chroma is :yuv444 { 1 } else { 2 }
+}
+
+fn Model.step_down(self) -> Int {
+  if @case.source.chroma is :yuv420 { 2 } else { 1 }
+}
+
+fn with_step(mod: Int, step: Int) -> Int {
+  if mod % step == 0 { mod } else { mod * step }
+}
+
 fn Model.ideal_height(self) -> Pair {
   width = min(@case.target.width, @case.source.frame.width)
   least((min(@case.target.height, @case.source.frame.height), 1), (width * @rows, @columns))
@@ -52,17 +66,16 @@ fn Model.frames(self) -> List<Frame> {
   wide = (tall.0 * @columns, tall.1 * @rows)
   slack: Pair = (100 - @case.policy.slack, 100)
   var scale = slack
-  across = (wide, demands.width_step, demands.max_frame.width)
-  down = (tall, demands.height_step, demands.max_frame.height)
+  across = (wide, with_step(demands.width_step, @step_across()), demands.max_frame.width)
+  down = (tall, with_step(demands.height_step, @step_down()), demands.max_frame.height)
   for (ideal, step, limit) in [across, down] {
     var multiple = ideal.0 / ideal.1 / step * step
     while multiple > limit and not less((limit * ideal.1, ideal.0), slack) { multiple -= step }
     if multiple > 0 { scale = least(scale, (multiple * ideal.1, ideal.0)) }
   }
 
-  widths = lengths_near(wide, scale, demands.width_step, min(target.width, demands.max_frame.width))
-  heights =
-    lengths_near(tall, scale, demands.height_step, min(target.height, demands.max_frame.height))
+  widths = lengths_near(wide, scale, across.1, min(target.width, demands.max_frame.width))
+  heights = lengths_near(tall, scale, down.1, min(target.height, demands.max_frame.height))
   widths.reversed().flat_map(width => heights.map(height => Frame(width, height)))
 }
 
@@ -79,11 +92,18 @@ fn Model.mismatch(self, frame: Frame) -> Pair {
   (max(a, b), min(a, b))
 }
 
-// Returns the whole number that's nearest to the fraction, and the larger of two.
-fn rounded(x: Pair) -> Int {
-  var n = x.0 / x.1
-  while not less(x, (2 * n + 1, 2)) { n += 1 }
-  n
+// Returns what's left of a side after the whole steps that are nearest to the true amount. The
+// source has `available` pixels for it.
+fn remainder(side: Int, true_length: Pair, step: Int, available: Int) -> Int {
+  amount = (side * true_length.1 - true_length.0, true_length.1)
+  fewer = amount.0 / amount.1 / step * step
+  halfway = (2 * fewer + step, 2)
+  if less(amount, halfway) { return side - fewer }
+  if less(halfway, amount) or (step == 2 and side - fewer > available) {
+    return side - fewer - step
+  }
+
+  side - fewer
 }
 
 fn Model.would_enlarge(self, frame: Frame) -> Bool {
@@ -98,12 +118,14 @@ fn Model.whole(self, frame: Frame, pixel: Ratio, compromise: Compromise) -> Answ
 
 fn Model.pad(self, frame: Frame) -> Answer? {
   source = @case.source.frame
-  width = rounded(least((frame.width, 1), (frame.height * @columns, @rows)))
-  height = rounded(least((frame.height, 1), (frame.width * @rows, @columns)))
+  true_width = least((frame.width, 1), (frame.height * @columns, @rows))
+  true_height = least((frame.height, 1), (frame.width * @rows, @columns))
+  width = remainder(frame.width, true_width, @step_across(), source.width)
+  height = remainder(frame.height, true_height, @step_down(), source.height)
   if not (1 <= width <= source.width and 1 <= height <= source.height) { return none }
   picture = Area {
-    left: (frame.width - width) / 2,
-    top: (frame.height - height) / 2,
+    left: centered(frame.width, width, @step_across()),
+    top: centered(frame.height, height, @step_down()),
     size: Frame(width, height),
   }
 
@@ -111,16 +133,25 @@ fn Model.pad(self, frame: Frame) -> Answer? {
   Answer { frame, pixel: @pixel, kept: Area { size: source }, picture, compromise: :padding }
 }
 
+fn centered(total: Int, length: Int, step: Int) -> Int { (total - length) / step / 2 * step }
+
 // Returns the most central start from which `length` pixels cover the protected ones.
-fn best_start(total: Int, length: Int, protected_start: Int, protected_length: Int) -> Int? {
+fn best_start(
+  total: Int,
+  length: Int,
+  step: Int,
+  protected_start: Int,
+  protected_length: Int,
+) -> Int? {
   var starts = List<Int>()
   for start in 0..=total - length {
+    if start % step != 0 { continue }
     if start <= protected_start and protected_start + protected_length <= start + length {
       starts.push(start)
     }
   }
 
-  starts.min_by(start => (start - (total - length) / 2).abs())
+  starts.min_by(start => (start - centered(total, length, step)).abs())
 }
 
 fn Model.crop(self, frame: Frame) -> Answer? {
@@ -129,9 +160,13 @@ fn Model.crop(self, frame: Frame) -> Answer? {
   width = least((source.width, 1), (source.width * a, b))
   height = least((source.height, 1), (source.height * b, a))
   if less(width, (frame.width, 1)) or less(height, (frame.height, 1)) { return none }
-  size = Frame(rounded(width), rounded(height))
-  left = try best_start(source.width, size.width, protected.left, protected.size.width)
-  top = try best_start(source.height, size.height, protected.top, protected.size.height)
+  (across, down) = (@step_across(), @step_down())
+  size = Frame(
+    remainder(source.width, width, across, source.width),
+    remainder(source.height, height, down, source.height),
+  )
+  left = try best_start(source.width, size.width, across, protected.left, protected.size.width)
+  top = try best_start(source.height, size.height, down, protected.top, protected.size.height)
   if size == source { return @whole(frame, @pixel, :rounding) }
   kept = Area { left, top, size }
   Answer { frame, pixel: @pixel, kept, picture: Area { size: frame }, compromise: :crop }
@@ -159,9 +194,7 @@ fn Model.reshape(self, frame: Frame) -> Answer? {
 
   true_width = (frame.height * shape.0 * best.1, shape.1 * best.0)
   true_height = (frame.width * shape.1 * best.0, shape.0 * best.1)
-  if not is_close(true_width, frame.width) and not is_close(true_height, frame.height) {
-    return none
-  }
+  if not @is_near(frame, true_width, true_height) { return none }
 
   pixel = Ratio(best.0, best.1)
   if best != (1, 1) and pixel != @case.source.pixel {
@@ -171,7 +204,12 @@ fn Model.reshape(self, frame: Frame) -> Answer? {
   @whole(frame, pixel, if best_error.0 == 0 { :exact } else { :rounding })
 }
 
-fn is_close(x: Pair, n: Int) -> Bool { 2 * (x.0 - n * x.1).abs() <= x.1 }
+fn is_close(x: Pair, n: Int, step: Int) -> Bool { 2 * (x.0 - n * x.1).abs() <= step * x.1 }
+
+fn Model.is_near(self, frame: Frame, true_width: Pair, true_height: Pair) -> Bool {
+  is_close(true_width, frame.width, @step_across())
+    or is_close(true_height, frame.height, @step_down())
+}
 
 fn Model.answer_for(self, frame: Frame) -> Answer? {
   if frame.width * @rows == frame.height * @columns { return @whole(frame, @pixel, :exact) }
@@ -186,8 +224,7 @@ fn Model.answer_for(self, frame: Frame) -> Answer? {
     if answer is not none { return answer }
   }
 
-  is_near = is_close((frame.height * @columns, @rows), frame.width)
-    or is_close((frame.width * @rows, @columns), frame.height)
+  is_near = @is_near(frame, (frame.height * @columns, @rows), (frame.width * @rows, @columns))
   if @case.policy.methods.is_empty() or not is_near { return none }
   @whole(frame, @pixel, :rounding)
 }
@@ -281,18 +318,20 @@ pub fn rarest_count(compromises: [Compromise]) -> Int {
 
 test "the solver agrees with trying everything" {
   set_time_limit(120s)
-  solved = compare(List.filled_by(10_000, seed => cases.small(u64(seed))))
+  chroma = each(Chroma.all)
+  solved = compare(List.filled_by(10_000, seed => cases.small(u64(seed), chroma)))
   expect 5000 < solved.size < 9000 and rarest_count(solved) > 200
 }
 
 test "the solver agrees with trying everything on real films" {
   set_time_limit(120s)
-  solved = compare(List.filled_by(2000, seed => cases.film(u64(seed))))
+  chroma = each(Chroma.all)
+  solved = compare(List.filled_by(2000, seed => cases.film(u64(seed), chroma)))
   expect 1000 < solved.size < 1900 and rarest_count(solved) > 50
 }
 
 // `stet test --for` goes on to new seeds here.
-test "the solver agrees with trying everything from any seed" (seed: u64) {
+test "the solver agrees with trying everything from any seed" (seed: u64, chroma: Chroma) {
   set_time_limit(120s)
-  _ = compare([cases.small(seed), cases.film(seed)])
+  _ = compare([cases.small(seed, chroma), cases.film(seed, chroma)])
 }

@@ -156,8 +156,9 @@ fn limit_below(ideal: Ratio, percent: Int) -> Int {
 }
 
 test "with padding, a device is served if its max is within the slack" {
+  chroma = each(Chroma.all)
   for seed in 0..500 {
-    Case { source, target, demands, policy } = cases.film(u64(seed))
+    Case { source, target, demands, policy } = cases.film(u64(seed), chroma)
     ideal = target.overlap(source.frame).inscribe(source.displayed_shape())
     shortfalls = [0, policy.slack / 2, policy.slack]
     for across in shortfalls {
