@@ -32,6 +32,7 @@ The operand is the source's size in stored pixels. Sizes and terms run from 1 to
 | `--slack 5` | How many percent below a target a size may be, for a better shape. Rounding down to a multiple can take it lower. |
 | `--allow pixel,crop,pad` | The compromises to use, in order of preference, or `none` for exact sizes only. |
 | `--share` | Gives the devices one size for each target where they can share it. Without it, each gets its own best. |
+| `--chroma 420` | Keeps every frame side, cut and bar to whole steps: 2 across and 2 down for `420`, 2 and 1 for `422`, and 1 and 1 for `444`, the default. The source and its protected area may still be odd. |
 
 | Demand | Meaning |
 |-|-|
@@ -42,7 +43,7 @@ The operand is the source's size in stored pixels. Sizes and terms run from 1 to
 ## What it prints
 Each size lists every device that can play it, and one of these:
 - `exact`: the whole picture fills the frame, in exactly the source's displayed shape.
-- `rounding`: the whole picture fills the frame, and is within half a pixel of that shape.
+- `rounding`: the whole picture fills the frame, and is within half a step of that shape.
 - `crop`: the source pixels to cut before scaling, and their share of the picture.
 - `pad`: the bars to add after scaling, and their share of the frame.
 - `pixels wider` or `narrower`: the whole picture fills the frame, and the `pixel` column has the

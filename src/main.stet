@@ -21,6 +21,7 @@ data Options {
   slack: Percent = 5,  // how far below a target a size may be, for a better shape
   allow: Text = "pixel,crop,pad",  // the compromises to use, best first, or none
   share: Bool,  // give devices one size for each target where they can share it
+  chroma: Text = "444",  // 420 keeps sizes, cuts and bars even, 422 only across, and 444 neither
 }
 
 Options is cli.Cli {
@@ -31,10 +32,15 @@ Options is cli.Cli {
   devices as "-d --device DEVICE"
   slack as "--slack PERCENT"
   allow as "--allow LIST"
+  chroma as "--chroma FORMAT"
 }
 
 fn read_source(options: Options) -> Source {
-  whole = Source(notation.source_frame(options.source), notation.pixel_shape(options.pixel))
+  whole = Source {
+    ..Source(notation.source_frame(options.source), notation.pixel_shape(options.pixel)),
+    chroma: notation.chroma_format(options.chroma),
+  }
+
   area = options.protect else return whole
   Source { ..whole, protected: notation.protected_area(area, whole.frame) }
 }

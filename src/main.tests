@@ -1,6 +1,7 @@
 // These tests run the real main on a simulated machine.
 import server/scenarios { CommandResult, run_command, start_command }
 import ./cases
+import ./chroma { Chroma }
 import ./device { Device }
 import ./fit { Compromise }
 import ./model
@@ -83,6 +84,30 @@ test "prints a narrower pixel beside the kind that it replaces" with scenarios {
   })
 }
 
+test "--chroma 420 leaves no odd bar" with scenarios {
+  expected = """
+    Source: 1920x1080 with 1:1 pixels, displayed as 16:9
+
+    target  size       pixel  compromise                    distortion  devices
+    1080p   1904x1072  1:1    rounding                      0.094%      tv
+    720p    1280x720   1:1    exact                         none        tv
+    480p    848x480    1:1    pad 0 top, 2 bottom (0.417%)  0.210%      tv
+    360p    624x352    1:1    rounding                      0.285%      tv
+
+    """
+  with_tool(() => {
+    expect run_command("1920x1080 -t 1080p -t 720p -t 480p -t 360p -d tv:mod=16 --chroma 420")
+      == CommandResult { stdout: expected }
+  })
+}
+
+test "--chroma 444 is the default" with scenarios {
+  with_tool(() => {
+    arguments = "1920x1080 -t 1080p -t 360p -d tv:mod=16 -d web"
+    expect run_command("{arguments} --chroma 444") == run_command(arguments)
+  })
+}
+
 const readme: Str = embed "../README.md"
 
 test "the example in README.md prints what it shows" with scenarios {
@@ -150,6 +175,7 @@ test "exits with 2 for a mistake on the command line" with scenarios {
     expect is_refused("1920x1080 -t 720p -d tv:mod=0", `--device "tv:mod=0": mod is a number`)
     expect is_refused("1920x1080 -t 720p -d tv --slack 101", "--slack")
     expect is_refused("1920x1080 -t 720p -d tv --pixel 1:1 --pixel 4:3", "given twice")
+    expect is_refused("1920x1080 -t 720p -d tv --chroma 411", `--chroma "411": expected 420`)
     expect run_command("--help").stdout.contains("usage")
   })
 }
@@ -170,10 +196,10 @@ fn device_argument(device: Device) -> Text {
 }
 
 fn command_line(request: Request) -> Text {
-  Source { frame, pixel, protected, .. } = request.source
+  Source { frame, pixel, protected, chroma } = request.source
   Policy { slack, methods } = request.policy
   allowed = if methods.is_empty() { "none" } else { methods.map(method => method.name).join(",") }
-  var line = "{frame} --pixel {pixel} --slack {slack} --allow {allowed}"
+  var line = "{frame} --pixel {pixel} --chroma {chroma.digits} --slack {slack} --allow {allowed}"
   line.add(" --protect {protected.size}+{protected.left}+{protected.top}")
   for target in request.targets { line.add(" -t {target.name}") }
   for device in request.devices { line.add(" -d {device_argument(device)}") }
@@ -197,12 +223,13 @@ fn check_command(request: Request) -> List<Compromise> {
 
 test "a printed table keeps the spec's rules, and reads back as its ladder" with scenarios {
   set_time_limit(120s)
+  chroma = each(Chroma.all)
   with_tool(() => {
     var printed = List<Compromise>()
     for seed in 0..400 {
       shares_sizes = seed % 2 == 0
-      printed += check_command(cases.request(u64(seed), cases.small, :yuv444, shares_sizes))
-      printed += check_command(cases.request(u64(seed), cases.film, :yuv444, shares_sizes))
+      printed += check_command(cases.request(u64(seed), cases.small, chroma, shares_sizes))
+      printed += check_command(cases.request(u64(seed), cases.film, chroma, shares_sizes))
     }
 
     expect model.rarest_count(printed) > 50

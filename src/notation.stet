@@ -1,5 +1,6 @@
 // Reads the values on the command line, and checks their ranges.
 import unicode
+import ./chroma { Chroma }
 import ./device { Demands, Device }
 import ./geometry { Area, Frame, Offset, PixelShape, Pixels }
 import ./ladder { Target }
@@ -33,6 +34,11 @@ pub fn pixel_shape(text: Str) -> PixelShape {
   }
 
   fail mistake("--pixel", text, "expected WIDTH:HEIGHT, each {in_range}")
+}
+
+pub fn chroma_format(text: Str) -> Chroma {
+  Chroma.all.first_where(format => format.digits == text)
+    else fail mistake("--chroma", text, "expected 420, 422 or 444")
 }
 
 // Reads "WIDTHxHEIGHT+LEFT+TOP", or just the size of an area in the center of the source.

@@ -15,6 +15,15 @@ test "a number has to be plain digits, and in range" {
   expect devices(["tv:pixels={bad}"]) fails Mistake { .. }
 }
 
+test "a chroma format is one of three, written just so" {
+  expect chroma_format("420") == :yuv420
+  expect chroma_format("422") == :yuv422
+  expect chroma_format("444") == :yuv444
+
+  bad = each("", "411", "42", "0420", "+420", " 420", "4:2:0", "yuv420")
+  expect chroma_format(bad) fails Mistake { .. }
+}
+
 test "a protected area is centered or placed, and has to be inside the source" {
   source = Frame(1920, 1080)
   expect protected_area("1900x1000", source) == Area { left: 10, top: 40, size: Frame(1900, 1000) }

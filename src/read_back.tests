@@ -75,6 +75,19 @@ fn check_row(cells: [Str], request: Request) {
   filmed = i128(kept.size.width) * source.pixel.numerator * picture.size.height * pixel.denominator
   expect if shown == filmed { cells[4] == "none" } else { is_shortfall(cells[4], shown, filmed) }
 
+  across = if source.chroma is :yuv444 { 1 } else { 2 }
+  down = if source.chroma is :yuv420 { 2 } else { 1 }
+  expect frame.width % across == 0 and frame.height % down == 0
+  for (whole, part) in [(source.frame, kept), (frame, picture)] {
+    expect part.left % across == 0 and (whole.width - part.right()) % across == 0
+    expect part.top % down == 0 and (whole.height - part.bottom()) % down == 0
+  }
+
+  // Undistorted, the picture would be `filmed / shown` times as wide, or the inverse as high.
+  error = 2 * (shown - filmed).abs()
+  expect error * picture.size.width <= across * shown
+    or error * picture.size.height <= down * filmed
+
   words = cells[3].words().list()
   match compromise {
     :exact => expect shown == filmed
