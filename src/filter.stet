@@ -1,0 +1,62 @@
+// The filter that an encoder needs to make a size from the source.
+import ./fit { Fit }
+import ./geometry { Area, Frame, Offset, PixelShape }
+
+// An encoder applies these parts in order.
+pub data Filter { crop: Area?, scale: Frame?, pad: Padding?, pixel: PixelShape }
+
+// A frame, and the picture's place in it.
+pub data Padding { frame: Frame, left: Offset, top: Offset }
+
+pub fn Filter.of(fit: Fit) -> Filter {
+  claim result.makes(fit)
+
+  // No part is there that would do nothing.
+  claim if result.crop is some(kept) { kept.size != fit.source.frame }
+  claim if result.scale is some(size) { size != fit.kept.size }
+  claim if result.pad is some(padding) { padding.frame != fit.picture.size }
+
+  Fit { source, frame, pixel, kept, picture, .. } = fit
+  padding = Padding { frame, left: picture.left, top: picture.top }
+  Filter {
+    crop: if kept.size == source.frame { none } else { kept },
+    scale: if picture.size == kept.size { none } else { picture.size },
+    pad: if frame == picture.size { none } else { padding },
+    pixel,
+  }
+}
+
+// Whether the filter, applied to the source, gives the fit's crop, size, bars and pixel shape.
+spec fn Filter.makes(self, fit: Fit) -> Bool {
+  kept = @crop else Area { size: fit.source.frame }
+  size = @scale else kept.size
+  padding = @pad else Padding { frame: size, left: 0, top: 0 }
+  kept == fit.kept
+    and padding.frame == fit.frame
+    and fit.picture == Area { left: padding.left, top: padding.top, size }
+    and @pixel == fit.pixel
+}
+
+// Unless it's told otherwise, an encoder rounds a pixel's shape to terms no larger than this.
+const default_max_term = 100
+
+pub Filter is Shown {
+  fn text(self) -> Text {
+    var text = ""
+    if @crop is some(Area { left, top, size }) {
+      text.add("crop={size.width}:{size.height}:{left}:{top},")
+    }
+
+    if @scale is some(size) { text.add("scale={size.width}:{size.height},") }
+    if @pad is some(Padding { frame, left, top }) {
+      text.add("pad={frame.width}:{frame.height}:{left}:{top},")
+    }
+
+    text.add("setsar={@pixel.numerator}/{@pixel.denominator}")
+    if max(@pixel.numerator, @pixel.denominator) > default_max_term {
+      text.add(":max={geometry.max_pixels}")
+    }
+
+    text
+  }
+}
