@@ -33,6 +33,7 @@ The operand is the source's size in stored pixels. Sizes and terms run from 1 to
 | `--allow pixel,crop,pad` | The compromises to use, in order of preference, or `none` for exact sizes only. |
 | `--share` | Gives the devices one size for each target where they can share it. Without it, each gets its own best. |
 | `--chroma 420` | Keeps every frame side, cut and bar to whole steps: 2 across and 2 down for `420`, 2 and 1 for `422`, and 1 and 1 for `444`, the default. The source and its protected area may still be odd. |
+| `--filters` | Adds a last column, with each size's filter in the form that encoders take. |
 
 | Demand | Meaning |
 |-|-|
@@ -51,6 +52,13 @@ Each size lists every device that can play it, and one of these:
 
 `distortion` is how far the picture is still squashed or stretched after that. Each percentage is a
 share of the larger of the two things compared, so 4:3 pixels show as 25% wider than 1:1.
+
+With `--filters`, each size's `filter` has these parts, in this order and joined by commas:
+1. `crop=W:H:LEFT:TOP`, the part of the source that's kept, if something is cut.
+2. `scale=W:H`, the picture's size without bars, if that differs from what's kept.
+3. `pad=W:H:LEFT:TOP`, the frame and the picture's place in it, if there are bars.
+4. `setsar=N/D`, the pixel's shape. If either term is over 100, `:max=65535` follows, so that the
+   encoder doesn't round it.
 
 It exits with 0, or with 1 if a target or a device has no size at all, 2 for a mistake on the
 command line and 3 if the output can't be written. A closed pipe ends it quietly, with 141.

@@ -22,6 +22,7 @@ data Options {
   allow: Text = "pixel,crop,pad",  // the compromises to use, best first, or none
   share: Bool,  // give devices one size for each target where they can share it
   chroma: Text = "444",  // 420 keeps sizes, cuts and bars even, 422 only across, and 444 neither
+  filters: Bool,  // add a column with the filter that an encoder needs for each size
 }
 
 Options is cli.Cli {
@@ -66,7 +67,7 @@ fn main() -> u8 {
   options = cli.read<Options>("ladder", reject_repeats: true) catch e { return cli.report(e) }
   request = read_request(options) catch e { return report_error(2, e.message) }
   rungs = ladder.build(request)
-  io.with_stdout(print => print(report.render(request.source, rungs))) catch e {
+  io.with_stdout(print => print(report.render(request.source, rungs, options.filters))) catch e {
     return report_error(3, "the output is incomplete: {e.text()}")
   }
 

@@ -108,6 +108,21 @@ test "--chroma 444 is the default" with scenarios {
   })
 }
 
+test "--filters adds a column, and keeps a fine pixel shape from being rounded" with scenarios {
+  expected = """
+    Source: 2048x858 with 1:1 pixels, displayed as 1024:429
+
+    target    size      pixel      compromise                         distortion  devices  filter
+    1280x720  1264x528  1024:1027  pixels narrower than 1:1 (0.293%)  none        box      scale=1264:528,setsar=1024/1027:max=65535
+    640x360   608x256   8192:8151  pixels wider than 1:1 (0.501%)     none        box      scale=608:256,setsar=8192/8151:max=65535
+
+    """
+  with_tool(() => {
+    expect run_command("2048x858 -t 1280x720 -t 640x360 -d box:mod=16,pixels=any --filters")
+      == CommandResult { stdout: expected }
+  })
+}
+
 const readme: Str = embed "../README.md"
 
 test "the example in README.md prints what it shows" with scenarios {
@@ -211,7 +226,11 @@ fn command_line(request: Request) -> Text {
 fn check_command(request: Request) -> List<Compromise> {
   result = run_command(command_line(request))
   rungs = ladder.build(request)
-  read_back.check_output(result.stdout, request, rungs)
+  read_back.check_output(result.stdout, request, rungs, shows_filters: false)
+
+  with_filters = run_command("{command_line(request)} --filters")
+  read_back.check_output(with_filters.stdout, request, rungs, shows_filters: true)
+  expect with_filters.exit_code == result.exit_code
 
   offers = rungs.flat_map(rung => rung.offers)
   has_gap = rungs.any(rung => rung.offers.is_empty())

@@ -49,6 +49,42 @@ fn read_answer(cells: [Str], source: Source) -> Answer {
   Answer { frame, pixel: read_ratio(cells[2]), kept, picture, compromise }
 }
 
+// Applies the filter to the source as an encoder would, and checks that it gives the row's answer.
+fn check_filter(text: Str, source: Source, answer: Answer) {
+  var kept = Area { size: source.frame }, picture = copy kept, frame = source.frame
+  parts = text.split(',').list()
+  names = parts.map(part => part.cut('=').0)
+  expect names == ["crop", "scale", "pad", "setsar"].filter(name => names.has(name))
+
+  for part in parts[..parts.size - 1] {
+    (name, some(values)) = part.cut('=') else panic("expected NAME=VALUES")
+    match (name, values.split(':').map(value => number(value))) {
+      ("crop", [width, height, left, top]) => {
+        kept = Area { left, top, size: Frame(width, height) }
+        expect frame.holds(kept) and kept.size != frame
+        frame = kept.size
+        picture.size = frame
+      }
+      ("scale", [width, height]) => {
+        expect Frame(width, height) != frame
+        frame = Frame(width, height)
+        picture.size = frame
+      }
+      ("pad", [width, height, left, top]) => {
+        picture = Area { left, top, size: frame }
+        frame = Frame(width, height)
+        expect frame.holds(picture) and picture.size != frame
+      }
+      else => panic("expected crop, scale or pad")
+    }
+  }
+
+  expect (kept, picture, frame) == (answer.kept, answer.picture, answer.frame)
+  Ratio { numerator, denominator } = answer.pixel
+  limit = if numerator > 100 or denominator > 100 { ":max=65535" } else { "" }
+  expect parts[parts.size - 1] == "setsar={numerator}/{denominator}{limit}"
+}
+
 // Whether text such as "(0.125%)" is how far the smaller falls short of the larger, rounded up.
 fn is_shortfall(text: Str, a: i128, b: i128) -> Bool {
   digits = text.trim_chars(ascii_set("()")).strip_suffix("%") else return false
@@ -59,12 +95,14 @@ fn is_shortfall(text: Str, a: i128, b: i128) -> Bool {
 }
 
 // Checks the spec's rules, and the percentages, by the row's own numbers.
-fn check_row(cells: [Str], request: Request) {
+fn check_row(cells: [Str], request: Request, shows_filters: Bool) {
   source = request.source
   answer = read_answer(cells, source)
   Answer { frame, pixel, kept, picture, compromise } = answer
   players = request.devices.filter(device => can_play(device, answer))
-  expect cells.size == 6 and cells[5] == players.map(device => device.name).join(",")
+  expect cells.size == if shows_filters { 7 } else { 6 }
+  expect cells[5] == players.map(device => device.name).join(",")
+  if shows_filters { check_filter(cells[6], source, answer) }
 
   expect picture.size.width <= kept.size.width and picture.size.height <= kept.size.height
   protected = source.protected
@@ -116,7 +154,7 @@ fn cells_of(line: Str) -> List<Str> {
 fn is_about(line: Str, rung: Rung) -> Bool { line.cut(' ').0.split(',').has(rung.target.name) }
 
 // Checks that every row keeps the rules, and that the output says just what the rungs hold.
-pub fn check_output(output: Str, request: Request, rungs: [Rung]) {
+pub fn check_output(output: Str, request: Request, rungs: [Rung], shows_filters: Bool) {
   parts = output.split_text("\n\n")
   check_heading(parts[0], request.source)
   rows = parts[1].lines()[1..]
@@ -128,7 +166,7 @@ pub fn check_output(output: Str, request: Request, rungs: [Rung]) {
     if rung.offers.is_empty() {
       expect own_rows is [[_, "none"]]
     } else {
-      for cells in own_rows { check_row(cells, request) }
+      for cells in own_rows { check_row(cells, request, shows_filters) }
       expect own_rows.map(cells => read_answer(cells, request.source))
         == rung.offers.map(offer => Answer.of(offer.fit))
     }

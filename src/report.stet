@@ -1,24 +1,28 @@
 // Writes a ladder out as a table.
 import unicode
+import ./filter { Filter }
 import ./fit { Fit, is_usual, skew }
 import ./geometry { Area, Frame }
 import ./ladder { Offer, Rung }
 import ./ratio { Ratio }
 import ./source { Source }
 
-pub fn render(source: Source, rungs: [Rung]) -> Text {
+pub fn render(source: Source, rungs: [Rung], shows_filters: Bool) -> Text {
   groups = grouped(rungs)
-  titles: List<Text> = ["target", "size", "pixel", "compromise", "distortion", "devices"]
-  sizes = "{heading(source)}\n\n{unicode.format_table([titles] + rows(groups), [])}"
+  var titles: List<Text> = ["target", "size", "pixel", "compromise", "distortion", "devices"]
+  if shows_filters { titles.push("filter") }
+  sizes = "{heading(source)}\n\n{unicode.format_table([titles] + rows(groups, shows_filters), [])}"
   footnotes = notes(groups).join("")
   if footnotes.is_empty() { sizes } else { "{sizes}\n{footnotes}" }
 }
 
-fn rows(groups: [Group]) -> List<List<Text>> {
+fn rows(groups: [Group], shows_filters: Bool) -> List<List<Text>> {
   // Every size has a row, and so does every group of targets that has no size.
   claim every group in groups {
     every offer in group.rung.offers {
-      any cells in result { is_true_row(cells, offer) and cells[0] == group.label() }
+      any cells in result {
+        is_true_row(cells, offer, shows_filters) and cells[0] == group.label()
+      }
     }
   }
 
@@ -28,15 +32,17 @@ fn rows(groups: [Group]) -> List<List<Text>> {
 
   // There are no other rows.
   claim every cells in result {
-    any group in groups { group.has_row(cells) }
+    any group in groups { group.has_row(cells, shows_filters) }
   }
 
-  groups.flat_map(group => group.rows())
+  groups.flat_map(group => group.rows(shows_filters))
 }
 
-spec fn Group.has_row(self, cells: [Text]) -> Bool {
+spec fn Group.has_row(self, cells: [Text], shows_filters: Bool) -> Bool {
   if @rung.offers.is_empty() { return cells == [@label(), "none"] }
-  any offer in @rung.offers { is_true_row(cells, offer) and cells[0] == @label() }
+  any offer in @rung.offers {
+    is_true_row(cells, offer, shows_filters) and cells[0] == @label()
+  }
 }
 
 fn notes(groups: [Group]) -> List<Text> {
@@ -49,10 +55,10 @@ type Group { targets: List<Text>, rung: read Rung }
 
 fn Group.label(self) -> Text { @targets.join(",") }
 
-fn Group.rows(self) -> List<List<Text>> {
+fn Group.rows(self, shows_filters: Bool) -> List<List<Text>> {
   label = @label()
   if @rung.offers.is_empty() { return [[label, "none"]] }
-  @rung.offers.map(offer => row(label, offer))
+  @rung.offers.map(offer => row(label, offer, shows_filters))
 }
 
 // Targets with the same outcome share their rows, as those that are above the source often do.
@@ -91,14 +97,15 @@ fn heading(source: Source) -> Text {
 }
 
 // These say what the cells mean, from a size's measurements and not from what the Fit calls it.
-spec fn is_true_row(cells: [Text], offer: Offer) -> Bool {
+spec fn is_true_row(cells: [Text], offer: Offer, shows_filters: Bool) -> Bool {
   fit = offer.fit
-  cells.size == 6
+  cells.size == (if shows_filters { 7 } else { 6 })
     and cells[1] == "{fit.frame.width}x{fit.frame.height}"
     and cells[2] == "{fit.pixel.numerator}:{fit.pixel.denominator}"
     and is_true_compromise(cells[3], fit)
     and (cells[4] == "none") == is_undistorted(fit)
     and cells[5] == offer.devices.map(device => device.name).join(",")
+    and (if shows_filters { cells[6] == Filter.of(fit).text() })
 }
 
 spec fn is_undistorted(fit: Fit) -> Bool {
@@ -140,12 +147,21 @@ spec fn compares(cell: Str, pixel: Ratio, usual: Ratio) -> Bool {
   "pixels {way} than {usual.numerator}:{usual.denominator} (".is_prefix_of(cell)
 }
 
-fn row(label: Str, offer: Offer) -> List<Text> {
-  claim is_true_row(result, offer) and result[0] == label
+fn row(label: Str, offer: Offer, shows_filters: Bool) -> List<Text> {
+  claim is_true_row(result, offer, shows_filters) and result[0] == label
 
   fit = offer.fit
   devices = offer.devices.map(device => device.name).join(",")
-  [label, "{fit.frame}", "{fit.pixel}", compromise(fit), distortion(fit), devices]
+  var cells: List<Text> = [
+    label,
+    "{fit.frame}",
+    "{fit.pixel}",
+    compromise(fit),
+    distortion(fit),
+    devices,
+  ]
+  if shows_filters { cells.push(Filter.of(fit).text()) }
+  cells
 }
 
 fn compromise(fit: Fit) -> Text {

@@ -10,14 +10,15 @@ test "numbers of any size in range make a ladder and a table" (
   demands: (Demands, Demands),
   slack: Percent,
   shares_sizes: Bool,
+  shows_filters: Bool,
 ) {
   devices = [Device { name: "a", demands: demands.0 }, Device { name: "b", demands: demands.1 }]
   policy = Policy { slack, methods: [:pixel, :crop, :pad] }
   targets = [Target { name: "box", frame }]
   request = Request { source, targets, devices, policy, shares_sizes }
   rungs = ladder.build(request)
-  text = render(source, rungs)
-  read_back.check_output(text, request, rungs)
+  text = render(source, rungs, shows_filters)
+  read_back.check_output(text, request, rungs, shows_filters)
 
   // A device is either served or named as unserved, and never both.
   for device in devices {
