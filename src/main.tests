@@ -123,6 +123,99 @@ test "--filters adds a column, and keeps a fine pixel shape from being rounded" 
   })
 }
 
+test "--chroma 422 keeps bars even only across" with scenarios {
+  expected = """
+    Source: 4096x1716 with 1:1 pixels, displayed as 1024:429
+
+    target     size       pixel  compromise                    distortion  devices  filter
+    3840x2160  3744x1568  1:1    pad 0 left, 2 right (0.054%)  0.020%      tv       scale=3742:1568,pad=3744:1568:0:0,setsar=1/1
+    640x360    608x256    1:1    pad 0 top, 1 bottom (0.391%)  0.111%      tv       scale=608:255,pad=608:256:0:0,setsar=1/1
+
+    """
+  with_tool(() => {
+    expect run_command("4096x1716 -t 3840x2160 -t 640x360 -d tv:mod=16x8 --chroma 422 --filters")
+      == CommandResult { stdout: expected }
+  })
+}
+
+test "a crop moves aside by whole steps, and its filter follows" with scenarios {
+  expected = """
+    Source: 1998x1080 with 1:1 pixels, displayed as 37:20
+
+    target  size       pixel  compromise                     distortion  devices  filter
+    1080p   1998x1080  1:1    exact                          none        web      setsar=1/1
+    1080p   1984x1072  1:1    rounding                       0.041%      web,tv   scale=1984:1072,setsar=1/1
+    360p    666x360    1:1    exact                          none        web      scale=666:360,setsar=1/1
+    360p    656x352    1:1    crop 2 top, 6 bottom (0.741%)  0.010%      web,tv   crop=1998:1072:0:2,scale=656:352,setsar=1/1
+
+    """
+  with_tool(() => {
+    options = "-d web -d tv:mod=16 --chroma 420 --filters"
+    expect run_command("1998x1080 --protect 1998x1060+0+3 -t 1080p -t 360p {options}")
+      == CommandResult { stdout: expected }
+  })
+}
+
+test "a frame is padded if no crop of whole steps clears the protected area" with scenarios {
+  expected = """
+    Source: 1998x1080 with 1:1 pixels, displayed as 37:20
+
+    target  size     pixel  compromise                    distortion  devices  filter
+    360p    656x352  1:1    pad 2 left, 2 right (0.610%)  0.123%      tv       scale=652:352,pad=656:352:2:0,setsar=1/1
+
+    """
+  with_tool(() => {
+    options = "-d tv:mod=16 --chroma 420 --filters"
+    expect run_command("1998x1080 --protect 1998x1072+0+3 -t 360p {options}")
+      == CommandResult { stdout: expected }
+  })
+}
+
+test "a source with an odd height isn't enlarged to make its bars even" with scenarios {
+  expected = """
+    Source: 1920x817 with 1:1 pixels, displayed as 1920:817
+
+    target     size       pixel  compromise                         distortion  devices   filter
+    1920x1080  1920x1080  1:1    pad 132 top, 132 bottom (24.445%)  0.123%      disc,web  scale=1920:816,pad=1920:1080:0:132,setsar=1/1
+    1920x1080  1880x800   1:1    rounding                           0.003%      web       scale=1880:800,setsar=1/1
+
+    """
+  with_tool(() => {
+    options = "-d disc:mod=1920x1080 -d web --chroma 420 --filters"
+    expect run_command("1920x817 -t 1920x1080 {options}") == CommandResult { stdout: expected }
+  })
+}
+
+test "a shared size is whole steps, and a row with no size has no filter" with scenarios {
+  expected = """
+    Source: 2048x858 with 1:1 pixels, displayed as 1024:429
+
+    target     size      pixel  compromise                    distortion  devices  filter
+    1920x1080  none
+    1280x720   1230x510  1:1    pad 6 left, 6 right (0.976%)  0.054%      a,b      scale=1218:510,pad=1230:510:6:0,setsar=1/1
+    640x360    630x270   1:1    pad 2 top, 4 bottom (2.223%)  0.025%      a,b      scale=630:264,pad=630:270:0:2,setsar=1/1
+
+    1920x1080 doesn't serve a: its limits allow no size near this target
+    1920x1080 doesn't serve b: its limits allow no size near this target
+
+    """
+  with_tool(() => {
+    options = "-d a:mod=5,max=1280x720 -d b:mod=3,max=1280x720 --share --chroma 420 --filters"
+    expect run_command("2048x858 -t 1920x1080 -t 1280x720 -t 640x360 {options}") == CommandResult {
+      exit_code: 1,
+      stdout: expected,
+      stderr: "ladder: a target or a device has no size at all\n",
+    }
+  })
+}
+
+test "--help gives --chroma and --filters" with scenarios {
+  with_tool(() => {
+    help = run_command("--help").stdout
+    expect help.contains("--chroma") and help.contains("--filters")
+  })
+}
+
 const readme: Str = embed "../README.md"
 
 test "the example in README.md prints what it shows" with scenarios {

@@ -6,6 +6,10 @@ set -eu
   -t 65535p -t 65535x60001 -d fine -d coarse:mod=4096 -d flexible:mod=2,pixels=any > out
 grep -q '^65535p .* flexible$' out
 
+"$PROGRAM" 65535x65535 --pixel 65533:65535 --protect 1x1 --slack 0 --chroma 420 --filters \
+  -t 65535p -t 65535x60001 -d fine -d coarse:mod=4095 -d flexible:pixels=any > out
+grep -q ' flexible  *scale=65534:65534,setsar=65533/65535:max=65535$' out
+
 # No frame suits this one, so the search has to try millions of them.
 code=0
 "$PROGRAM" 65535x65534 -t 65535p -d even:mod=2 --allow crop > out 2> err || code=$?
@@ -14,8 +18,8 @@ grep -q "doesn't serve even" out
 
 targets=$(seq -f '--target=%gp' 200 20 4180)
 devices=$(for n in $(seq 200); do echo "--device=d$n:mod=$((n % 32 + 1)),pixels=$n"; done)
-for sharing in "" --share; do
-  "$PROGRAM" 7680x4182 $targets $devices $sharing > out
+for options in "" --share "--chroma 420 --filters" "--chroma 422 --filters --share"; do
+  "$PROGRAM" 7680x4182 $targets $devices $options > out
   grep -q '^200p ' out
   test "$(grep -c "doesn't serve" out)" = 0
 done
