@@ -137,7 +137,9 @@ pub fn Fit.cropped(source: Source, frame: Frame, pixel: PixelShape) -> Fit? {
   proved require is_usual(pixel, source)
 
   if not can_fill(source, frame, pixel) { return none }
-  size = try largest_inside(source.frame, source.pixel, frame.displayed_shape(pixel), source)
+  shape = frame.displayed_shape(pixel)
+  prove fits_inside(frame, source.frame, source.pixel, shape)
+  size = try largest_inside(source.frame, source.pixel, shape, source)
   compromise = if size == source.frame { unaltered(source, frame, pixel) } else { :crop }
   kept = try source.keep(size)
   Fit { source, frame, pixel, kept, picture: Area { size: frame }, compromise }
@@ -191,6 +193,12 @@ fn can_fill(source: Source, frame: Frame, pixel: PixelShape) -> Bool {
 // Returns the largest part of the frame that's displayed in this shape, with what's left over
 // rounded to the nearest step.
 fn largest_inside(frame: Frame, pixel: PixelShape, shape: Ratio, source: Source) -> Frame? {
+  claim every inner: Frame {
+    if result is some(size) and frame == source.frame and fits_inside(inner, frame, pixel, shape) {
+      inner.fits_in(size)
+    }
+  }
+
   column = i128(pixel.numerator) * shape.denominator
   row = i128(pixel.denominator) * shape.numerator
   if shape.is_below(frame.displayed_shape(pixel)) {
@@ -204,6 +212,15 @@ fn largest_inside(frame: Frame, pixel: PixelShape, shape: Ratio, source: Source)
   }
 }
 
+// Whether `inner` fits in the largest part of the frame that has this shape, before any rounding.
+spec fn fits_inside(inner: Frame, frame: Frame, pixel: PixelShape, shape: Ratio) -> Bool {
+  column = pixel.numerator * shape.denominator
+  row = pixel.denominator * shape.numerator
+  inner.fits_in(frame)
+    and inner.width * column <= frame.height * row
+    and inner.height * row <= frame.width * column
+}
+
 // Takes whole steps off a side, to leave the length that's nearest to the fraction. A tie keeps
 // more of the picture, unless the step is 2 and that's longer than the source's side.
 fn shorten(
@@ -213,6 +230,11 @@ fn shorten(
   step: Step,
   source_side: Pixels,
 ) -> Pixels? {
+  require denominator > 0, numerator <= side * denominator
+
+  // What a crop keeps is less than a pixel short, so it still has a pixel for each of the frame's.
+  claim if result is some(kept) and side <= source_side { (kept + 1) * denominator > numerator }
+
   excess = side * denominator - numerator
   unit = step * denominator
   steps = (2 * excess + unit - 1) / (2 * unit)
