@@ -138,7 +138,6 @@ pub fn Fit.cropped(source: Source, frame: Frame, pixel: PixelShape) -> Fit? {
 
   if not can_fill(source, frame, pixel) { return none }
   shape = frame.displayed_shape(pixel)
-  prove fits_inside(frame, source.frame, source.pixel, shape)
   size = try largest_inside(source.frame, source.pixel, shape, source)
   compromise = if size == source.frame { unaltered(source, frame, pixel) } else { :crop }
   kept = try source.keep(size)

@@ -211,12 +211,6 @@ fn join(edit choices: List<Choice>, request: Request, target: Target, demands: D
       if (old choices)[at].includes(earlier) { choice.includes(earlier) }
     }
 
-    prove every i, before in old choices {
-      every earlier: Demands {
-        if before.includes(earlier) { choices[i].includes(earlier) }
-      }
-    }
-
     return true
   }
 

@@ -69,9 +69,13 @@ proof fn later_is_no_nearer(later: Frame, frame: Frame, shape: Ratio, side: Side
   prove longer(later, shape) * shorter(frame, shape) - longer(frame, shape) * shorter(later, shape)
     == beyond * (shape.numerator * shape.denominator)
 
-  // So it's either further out, or has the same shape and is no larger.
+  // So it's either further out, or has the same shape.
   prove if beyond > 0 { beyond * (shape.numerator * shape.denominator) > 0 }
+
+  // With the same shape, it's no wider, and so no taller.
   prove if beyond == 0 { later.height <= frame.height }
+
+  // So it can't win by its area.
   prove if beyond == 0 { later.width * later.height <= frame.width * frame.height }
 }
 
@@ -79,6 +83,7 @@ proof fn no_nearer_is_transitive(a: Frame, b: Frame, c: Frame, shape: Ratio) {
   require not is_nearer(a, b, shape), not is_nearer(b, c, shape)
   claim not is_nearer(a, c, shape)
 
+  // Each frame's mismatch is a fraction, and fractions are in order.
   order_is_transitive(
     (longer(a, shape), shorter(a, shape)),
     (longer(b, shape), shorter(b, shape)),
