@@ -75,19 +75,22 @@ run that finishes.
 rule. Those checks run every time, and are proved to be enough for these:
 - A size is called exact only if its displayed shape equals the source's as a fraction.
 - No picture is enlarged, in stored columns or rows, and no crop cuts into the protected area.
-- No picture is more than half a pixel from its true shape, in its width or else in its height.
+- No picture is more than half a step from its true shape, in its width or else in its height.
+- Each cut and each bar is whole steps.
 
 **The ladder,** with or without `--share`:
 - A size fits in its target. It has just the compromise that it's called, and no crop, bars or new
   pixel shape that `--allow` leaves out. A crop or bars are on one pair of sides.
+- A size's width and height are whole steps.
 - A size lists at least one device: all of the given ones whose limits it meets, and no other.
 - At each target, a device is either listed for a size or counted as unserved, and never both. It's
   unserved only if the search for that device alone finds nothing.
 - A target's sizes come largest first, and none is repeated.
 
-**The choice of size,** without `--share`. If a device takes an exact size within the slack, in
-square pixels or the source's own, it gets an exact size or else a picture with more lines. If the
-source's pixels are square, or the device doesn't take them, these hold too:
+**The choice of size,** without `--share`, and among frames of whole steps. If a device takes an
+exact size within the slack, in square pixels or the source's own, it gets an exact size or else a
+picture with more lines. If the source's pixels are square, or the device doesn't take them, these
+hold too:
 - If the device takes an exact size within the slack, it gets the largest one.
 - If it takes an inexact frame within the slack that an allowed method suits, it gets a size whose
   shape is at least as near. So it does for a frame that only needs rounding, except with
@@ -97,16 +100,22 @@ source's pixels are square, or the device doesn't take them, these hold too:
 - Each size of each target has a row, a target with no size has `none`, and there are no other rows.
 - A row has its size's own width, height, pixel shape, devices, and pixels of crop or bars. The words
   `exact`, `rounding`, `wider` and `narrower`, and a distortion of `none`, are true of it.
+- With `--filters`, a row has its own size's filter. That filter's parts, applied to the source, give
+  just that size, pixel shape, crop and bars, and no crop, scale or pad is there that does nothing.
+  Writing the parts out as text is only tested.
 
 ## What's only tested
 - The rest of the choice: between two kinds of pixel, among frames outside the slack, among the
-  methods, and of the new pixel shape and the place of a crop or bars. Also the reason that's given
-  when there's no size. All of it is compared with a slow model that tries every frame, on 10,000
-  small cases and 2,000 in real film formats, up to 8K and `pixels=any`.
+  methods, and of the new pixel shape and the rounding and place of a crop or bars. Also the steps
+  that each `--chroma` stands for, and the reason that's given when there's no size. All of it is
+  compared with a slow model that tries every frame, on 10,000 small cases and 2,000 in real film
+  formats, up to 8K and `pixels=any`. Each is run with every `--chroma`.
 - How far below its target a size can be, and that a device whose `max` is within the slack is served.
 - Which devices `--share` puts together, and the size that they get. 1,200 ladders are compared with
-  the model's, both with and without it.
+  the model's, both with and without it, and with every `--chroma`.
 - Reading the command line, and printing: the heading, the columns, the percentages, the lines about
   unserved devices and the exit code. 800 random commands have their output read back, and checked
-  against the spec's rules by its own numbers. The example above is run too.
+  against the spec's rules by its own numbers, with every `--chroma`. The example above is run too.
+- A filter's text. Those commands are run with `--filters` too, and each filter is read back and
+  applied to the source's measurements. No real encoder is run.
 - That no input makes the program crash, and that the search ends.
