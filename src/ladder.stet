@@ -179,6 +179,11 @@ fn build_rung(request: Request, target: Target) -> Rung {
     (any fit in fits { plays(device, fit) }) == any offer in offers { offer.devices.has(device) }
   }
 
+  // Every size that was chosen is offered. Without this step, the proof takes a long search.
+  prove every choice in choices {
+    any offer in offers { offer.fit == choice.fit }
+  }
+
   Rung { target, offers, unserved }
 }
 
