@@ -1,9 +1,10 @@
 # Notes
 
 ## Open questions about the spec
-- **Should a filter's crop say `:exact=1` when it keeps an odd side?** Cuts are whole steps, so an odd
-  source stays odd, as in `crop=1920:811:0:2`. An encoder may round that down to whole steps, and cut
-  a line that's protected. We print just the form that the ticket gives.
+- **What should `--cut-from` do when the whole cut would enter the protected area?** The ticket asks
+  for the whole cut on that side, and for the same size and method, but no crop may cut what's
+  protected. We keep the size, take as much as we can from that side, and take the rest from the
+  opposite one. The row shows the split, and there's no other warning.
 
 ## Rules that must always hold
 1. Every size meets all the limits of the devices listed for it.
@@ -16,6 +17,9 @@
    otherwise the smallest compromise. Only more lines, in the other kind of pixel, can outweigh that.
 7. Every frame side, cut and bar is whole steps. `--chroma` sets the step across and the step down.
 8. A row's filter, applied to the source, gives just that row's size, pixel shape, crop and bars.
+   Its crop ends with `:exact=1` just if the width or the height that it keeps isn't whole steps.
+9. `--cut-from` only places a cut. With or without it, each row has the same size, pixel shape, total
+   cut, bars, distortion and devices, and the exit code is the same.
 
 ## Other rules
 - With no `--protect`, the whole picture is protected.
@@ -47,7 +51,8 @@
 - A pair's total is its true amount, rounded to the nearest step. A tie keeps more picture, unless
   the step is 2 and that would enlarge it. A crop whose true amount would enlarge the picture is
   refused, however it rounds.
-- Cuts and bars are centered, with an odd step at the right or the bottom. A crop moves aside by the
+- Cuts and bars are centered, with an odd step at the right or the bottom, but a crop on the pair of
+  sides that `--cut-from` names is all on that side. Either way, a crop then moves aside by the
   fewest whole steps that clear the protected area. If it can't, cropping doesn't suit that frame.
 - `--share` takes the devices in order, and puts each with the first group that still has a size. So
   it may not find the fewest sizes. A device with no size of its own joins no group.
