@@ -54,7 +54,8 @@ Each size lists every device that can play it, and one of these:
 share of the larger of the two things compared, so 4:3 pixels show as 25% wider than 1:1.
 
 With `--filters`, each size's `filter` has these parts, in this order and joined by commas:
-1. `crop=W:H:LEFT:TOP`, the part of the source that's kept, if something is cut.
+1. `crop=W:H:LEFT:TOP`, the part of the source that's kept, if something is cut. If `W` or `H`
+   isn't whole steps, `:exact=1` follows, so that the encoder doesn't round it.
 2. `scale=W:H`, the picture's size without bars, if that differs from what's kept.
 3. `pad=W:H:LEFT:TOP`, the frame and the picture's place in it, if there are bars.
 4. `setsar=N/D`, the pixel's shape. If either term is over 100, `:max=65535` follows, so that the

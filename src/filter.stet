@@ -3,7 +3,11 @@ import ./fit { Fit }
 import ./geometry { Area, Frame, Offset, PixelShape }
 
 // An encoder applies these parts in order.
-pub data Filter { crop: Area?, scale: Frame?, pad: Padding?, pixel: PixelShape }
+pub data Filter { crop: Crop?, scale: Frame?, pad: Padding?, pixel: PixelShape }
+
+// The part of the source that's kept. Unless it's marked exact, an encoder rounds its sides down to
+// whole steps.
+pub data Crop { kept: Area, is_exact: Bool }
 
 // A frame, and the picture's place in it.
 pub data Padding { frame: Frame, left: Offset, top: Offset }
@@ -11,15 +15,20 @@ pub data Padding { frame: Frame, left: Offset, top: Offset }
 pub fn Filter.of(fit: Fit) -> Filter {
   claim result.makes(fit)
 
+  // A crop is marked exact just if an encoder would otherwise round it.
+  claim if result.crop is some(crop) { crop.is_exact != fit.source.chroma.divides(crop.kept.size) }
+
   // No part is there that would do nothing.
-  claim if result.crop is some(kept) { kept.size != fit.source.frame }
+  claim if result.crop is some(crop) { crop.kept.size != fit.source.frame }
   claim if result.scale is some(size) { size != fit.kept.size }
   claim if result.pad is some(padding) { padding.frame != fit.picture.size }
 
   Fit { source, frame, pixel, kept, picture, .. } = fit
+  is_exact =
+    kept.size.width % source.chroma.across != 0 or kept.size.height % source.chroma.down != 0
   padding = Padding { frame, left: picture.left, top: picture.top }
   Filter {
-    crop: if kept.size == source.frame { none } else { kept },
+    crop: if kept.size == source.frame { none } else { Crop { kept, is_exact } },
     scale: if picture.size == kept.size { none } else { picture.size },
     pad: if frame == picture.size { none } else { padding },
     pixel,
@@ -28,7 +37,7 @@ pub fn Filter.of(fit: Fit) -> Filter {
 
 // Whether the filter, applied to the source, gives the fit's crop, size, bars and pixel shape.
 spec fn Filter.makes(self, fit: Fit) -> Bool {
-  kept = @crop else Area { size: fit.source.frame }
+  kept = @crop?.kept else Area { size: fit.source.frame }
   size = @scale else kept.size
   padding = @pad else Padding { frame: size, left: 0, top: 0 }
   kept == fit.kept
@@ -43,8 +52,9 @@ const default_max_term = 100
 pub Filter is Shown {
   fn text(self) -> Text {
     var text = ""
-    if @crop is some(Area { left, top, size }) {
-      text.add("crop={size.width}:{size.height}:{left}:{top},")
+    if @crop is some(Crop { kept: Area { left, top, size }, is_exact }) {
+      mark = if is_exact { ":exact=1" } else { "" }
+      text.add("crop={size.width}:{size.height}:{left}:{top}{mark},")
     }
 
     if @scale is some(size) { text.add("scale={size.width}:{size.height},") }

@@ -1,3 +1,4 @@
+import ./chroma { Chroma }
 import ./ratio { Ratio }
 import ./source { Source }
 
@@ -16,6 +17,25 @@ test "a crop comes before scaling" {
     == "crop=1440:1080:10:0,setsar=1/1"
   expect written(Fit.cropped(source, Frame(640, 480), hd.pixel))
     == "crop=1440:1080:10:0,scale=640:480,setsar=1/1"
+}
+
+fn cropped(whole: Frame, chroma: Chroma, frame: Frame) -> Text {
+  source = Source { ..Source(whole), protected: whole.center(Frame(1, 1)), chroma }
+  written(Fit.cropped(source, frame, source.pixel))
+}
+
+test "a crop is marked exact just if a side that it keeps isn't whole steps" {
+  (chroma, odd_width_mark, odd_height_mark) = each(
+    (Chroma.yuv420, ":exact=1", ":exact=1"),
+    (Chroma.yuv422, ":exact=1", ""),
+    (Chroma.yuv444, "", ""),
+  )
+  (frame, rest) = (Frame(100, 100), "scale=100:100,setsar=1/1")
+  expect cropped(Frame(208, 200), chroma, frame) == "crop=200:200:4:0,{rest}"
+  expect cropped(Frame(201, 208), chroma, Frame(201, 200))
+    == "crop=201:200:0:4{odd_width_mark},setsar=1/1"
+  expect cropped(Frame(208, 201), chroma, Frame(200, 201))
+    == "crop=200:201:4:0{odd_height_mark},setsar=1/1"
 }
 
 test "bars come after scaling" {

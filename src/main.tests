@@ -209,6 +209,22 @@ test "a shared size is whole steps, and a row with no size has no filter" with s
   })
 }
 
+test "a crop that keeps an odd side tells the encoder not to round it" with scenarios {
+  expected = """
+    Source: 1920x817 with 1:1 pixels, displayed as 1920:817
+
+    target  size      pixel  compromise                     distortion  devices  filter
+    480p    1088x464  1:1    crop 2 left, 2 right (0.209%)  0.015%      tv       crop=1916:817:2:0:exact=1,scale=1088:464,setsar=1/1
+    360p    832x352   1:1    crop 2 top, 2 bottom (0.490%)  0.086%      tv       crop=1920:813:0:2:exact=1,scale=832:352,setsar=1/1
+
+    """
+  with_tool(() => {
+    options = "-d tv:mod=16 --chroma 420 --filters"
+    expect run_command("1920x817 --protect 1860x780 -t 480p -t 360p {options}")
+      == CommandResult { stdout: expected }
+  })
+}
+
 test "--help gives --chroma and --filters" with scenarios {
   with_tool(() => {
     help = run_command("--help").stdout

@@ -49,6 +49,11 @@ fn read_answer(cells: [Str], source: Source) -> Answer {
   Answer { frame, pixel: read_ratio(cells[2]), kept, picture, compromise }
 }
 
+// These are from the requirements, and not from the program's own table.
+fn steps(source: Source) -> (Int, Int) {
+  (if source.chroma is :yuv444 { 1 } else { 2 }, if source.chroma is :yuv420 { 2 } else { 1 })
+}
+
 // Applies the filter to the source as an encoder would, and checks that it gives the row's answer.
 fn check_filter(text: Str, source: Source, answer: Answer) {
   var kept = Area { size: source.frame }, picture = copy kept, frame = source.frame
@@ -57,11 +62,15 @@ fn check_filter(text: Str, source: Source, answer: Answer) {
   expect names == ["crop", "scale", "pad", "setsar"].filter(name => names.has(name))
 
   for part in parts[..parts.size - 1] {
-    (name, some(values)) = part.cut('=') else panic("expected NAME=VALUES")
+    is_exact = part.ends_with(":exact=1")
+    (name, some(values)) = part.trim_suffix(":exact=1").cut('=') else panic("expected NAME=VALUES")
+    expect name == "crop" or not is_exact
     match (name, values.split(':').map(value => number(value))) {
       ("crop", [width, height, left, top]) => {
         kept = Area { left, top, size: Frame(width, height) }
         expect frame.holds(kept) and kept.size != frame
+        (across, down) = steps(source)
+        expect is_exact == (width % across != 0 or height % down != 0)
         frame = kept.size
         picture.size = frame
       }
@@ -113,8 +122,7 @@ fn check_row(cells: [Str], request: Request, shows_filters: Bool) {
   filmed = i128(kept.size.width) * source.pixel.numerator * picture.size.height * pixel.denominator
   expect if shown == filmed { cells[4] == "none" } else { is_shortfall(cells[4], shown, filmed) }
 
-  across = if source.chroma is :yuv444 { 1 } else { 2 }
-  down = if source.chroma is :yuv420 { 2 } else { 1 }
+  (across, down) = steps(source)
   expect frame.width % across == 0 and frame.height % down == 0
   for (whole, part) in [(source.frame, kept), (frame, picture)] {
     expect part.left % across == 0 and (whole.width - part.right()) % across == 0
