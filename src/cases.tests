@@ -7,9 +7,13 @@ import ./geometry { Area, Frame }
 import ./ladder { Request, Target }
 import ./ratio { Ratio }
 import ./solver { Method, Policy }
-import ./source { Source }
+import ./source { Side, Source }
 
 pub data Case { source: Source, target: Frame, demands: Demands, policy: Policy }
+
+pub fn Case.with_cut_from(self, side: Side) -> Case {
+  Case { ..self, source: Source { ..@source, cut_from: side } }
+}
 
 // In a small case, ties and pictures of a pixel or two are common.
 pub fn small(seed: u64, chroma: Chroma) -> Case {

@@ -1,3 +1,5 @@
+import ./source { Side }
+
 const hd = Source(Frame(1920, 1080))
 
 fn padded(source: Source, frame: Frame) -> Fit? { Fit.padded(source, frame, geometry.square) }
@@ -117,6 +119,31 @@ test "cuts of whole steps leave an odd side odd" {
   middle = Area { left: 900, size: Frame(1, 1) }
   expect kept_in_420(Frame(1919, 1080), middle, Frame(640, 480))
     == Area { left: 238, size: Frame(1441, 1080) }
+}
+
+fn kept_from(side: Side, protected: Area, chroma: Chroma, frame: Frame) -> Area? {
+  Fit.cropped(Source { ..hd, protected, chroma, cut_from: side }, frame, geometry.square)?.kept
+}
+
+test "a cut is all on the chosen side, and the other pair's is still centered" {
+  (side, left, top) =
+    each((Side.top, 4, 8), (Side.bottom, 4, 0), (Side.left, 8, 4), (Side.right, 0, 4))
+  (middle, chroma) = (hd.frame.center(Frame(100, 100)), each(Chroma.all))
+  (narrow, low) = (Frame(1912, 1080), Frame(1920, 1072))
+  expect kept_from(side, middle, chroma, narrow) == Area { left, size: narrow }
+  expect kept_from(side, middle, chroma, low) == Area { top, size: low }
+}
+
+test "the chosen side gives the whole steps that aren't protected, and its opposite the rest" {
+  (protected, size) = (Area { top: 7, size: Frame(1920, 1070) }, Frame(1920, 1072))
+  expect kept_from(:top, protected, :yuv444, size) == Area { top: 7, size }
+  expect kept_from(:bottom, protected, :yuv444, size) == Area { top: 5, size }
+  expect kept_from(each(Side.top, :bottom), protected, :yuv420, size) == Area { top: 6, size }
+}
+
+test "a side that's protected up to its edge loses nothing" {
+  (subtitles, size) = (Area { top: 980, size: Frame(1920, 100) }, Frame(1920, 1072))
+  expect kept_from(:bottom, subtitles, each(Chroma.all), size) == Area { top: 8, size }
 }
 
 test "rounding and new pixel shapes may be half a step out, across or down" {

@@ -320,7 +320,7 @@ fn device_argument(device: Device) -> Text {
 }
 
 fn command_line(request: Request) -> Text {
-  Source { frame, pixel, protected, chroma } = request.source
+  Source { frame, pixel, protected, chroma, .. } = request.source
   Policy { slack, methods } = request.policy
   allowed = if methods.is_empty() { "none" } else { methods.map(method => method.name).join(",") }
   var line = "{frame} --pixel {pixel} --chroma {chroma.digits} --slack {slack} --allow {allowed}"

@@ -6,7 +6,7 @@ import ./fit { Compromise, Fit }
 import ./geometry { Area, Frame }
 import ./ratio { Ratio }
 import ./solver { Refusal }
-import ./source { Source }
+import ./source { Side, Source }
 
 pub data Answer { frame: Frame, pixel: Ratio, kept: Area, picture: Area, compromise: Compromise }
 
@@ -135,8 +135,11 @@ fn Model.pad(self, frame: Frame) -> Answer? {
 
 fn centered(total: Int, length: Int, step: Int) -> Int { (total - length) / step / 2 * step }
 
-// Returns the most central start from which `length` pixels cover the protected ones.
-fn best_start(
+// Of the starts from which `length` pixels cover the protected ones, returns the one that cuts most
+// from the chosen side if that's one of the pair, and otherwise the most central.
+fn Model.best_start(
+  self,
+  pair: (Side, Side),
   total: Int,
   length: Int,
   step: Int,
@@ -151,6 +154,8 @@ fn best_start(
     }
   }
 
+  if @case.source.cut_from == pair.0 { return starts.max() }
+  if @case.source.cut_from == pair.1 { return starts.max_by(start => total - length - start) }
   starts.min_by(start => (start - centered(total, length, step)).abs())
 }
 
@@ -165,8 +170,22 @@ fn Model.crop(self, frame: Frame) -> Answer? {
     remainder(source.width, width, across, source.width),
     remainder(source.height, height, down, source.height),
   )
-  left = try best_start(source.width, size.width, across, protected.left, protected.size.width)
-  top = try best_start(source.height, size.height, down, protected.top, protected.size.height)
+  left = try @best_start(
+    (:left, :right),
+    source.width,
+    size.width,
+    across,
+    protected.left,
+    protected.size.width,
+  )
+  top = try @best_start(
+    (:top, :bottom),
+    source.height,
+    size.height,
+    down,
+    protected.top,
+    protected.size.height,
+  )
   if size == source { return @whole(frame, @pixel, :rounding) }
   kept = Area { left, top, size }
   Answer { frame, pixel: @pixel, kept, picture: Area { size: frame }, compromise: :crop }
@@ -330,8 +349,28 @@ test "the solver agrees with trying everything on real films" {
   expect 1000 < solved.size < 1900 and rarest_count(solved) > 50
 }
 
-// `stet test --for` goes on to new seeds here.
-test "the solver agrees with trying everything from any seed" (seed: u64, chroma: Chroma) {
+test "the solver agrees with trying everything on where a cut from one side goes" {
   set_time_limit(120s)
-  _ = compare([cases.small(seed, chroma), cases.film(seed, chroma)])
+  chroma = each(Chroma.all)
+  all = List.filled_by(3000, seed => cases.small(u64(seed), chroma))
+    + List.filled_by(600, seed => cases.film(u64(seed), chroma))
+  cropped = all.filter(case => actual_outcome(case) is :found(Answer { compromise: :crop, .. }))
+  expect cropped.size > 100
+
+  for side in Side.all {
+    solved = compare(cropped.map(case => case.with_cut_from(side)))
+    expect solved.count(compromise => compromise is :crop) == cropped.size
+  }
+}
+
+// `stet test --for` goes on to new seeds here.
+test "the solver agrees with trying everything from any seed" (
+  seed: u64,
+  chroma: Chroma,
+  side: Side,
+) {
+  set_time_limit(120s)
+  centered = [cases.small(seed, chroma), cases.film(seed, chroma)]
+  _ = compare(centered)
+  _ = compare(centered.map(case => case.with_cut_from(side)))
 }

@@ -3,9 +3,16 @@ import ./chroma { Chroma, Step }
 import ./geometry { Area, Frame, Offset, PixelShape }
 import ./ratio { Ratio }
 
+pub type Side = top | bottom | left | right
+
 // `chroma` is how the film is cut and encoded. Its own sides needn't be whole steps.
-pub data Source { frame: Frame, pixel: PixelShape, protected: Area, chroma: Chroma = :yuv444 }
-  where frame.holds(protected)
+pub data Source {
+  frame: Frame,
+  pixel: PixelShape,
+  protected: Area,
+  chroma: Chroma = :yuv444,
+  cut_from: Side? = none,  // the side that a crop should take its cut from
+} where frame.holds(protected)
 
 // Returns a source whose whole picture is protected.
 pub fn Source.new(frame: Frame, pixel: PixelShape = geometry.square) -> Source {
@@ -33,16 +40,30 @@ pub fn Source.stored_shape(self, pixel: PixelShape) -> Ratio {
   lowest
 }
 
-// Places an area of this size, by whole steps, as near the center as it can be while it covers the
-// protected area.
+// Places an area of this size, by whole steps, as near its preferred place as it can be while it
+// covers the protected area.
 pub fn Source.keep(self, size: Frame) -> Area? {
   require size.fits_in(@frame)
 
-  Area { left, top, .. } = @chroma.center(size, @frame)
+  Area { left, top, .. } = @preferred_place(size)
   Area {
     left: try move_between(left, @protected.right() - size.width, @protected.left, @chroma.across),
     top: try move_between(top, @protected.bottom() - size.height, @protected.top, @chroma.down),
     size,
+  }
+}
+
+// Centers an area of this size, but leaves all of one pair's cut on the side to cut from.
+fn Source.preferred_place(self, size: Frame) -> Area {
+  require size.fits_in(@frame)
+
+  centered = @chroma.center(size, @frame)
+  side = @cut_from else return centered
+  match side {
+    :top => Area { ..centered, top: (@frame.height - size.height).round_down(@chroma.down) }
+    :bottom => Area { ..centered, top: 0 }
+    :left => Area { ..centered, left: (@frame.width - size.width).round_down(@chroma.across) }
+    :right => Area { ..centered, left: 0 }
   }
 }
 
