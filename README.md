@@ -33,6 +33,7 @@ The operand is the source's size in stored pixels. Sizes and terms run from 1 to
 | `--allow pixel,crop,pad` | The compromises to use, in order of preference, or `none` for exact sizes only. |
 | `--share` | Gives the devices one size for each target where they can share it. Without it, each gets its own best. |
 | `--chroma 420` | Keeps every frame side, cut and bar to whole steps: 2 across and 2 down for `420`, 2 and 1 for `422`, and 1 and 1 for `444`, the default. The source and its protected area may still be odd. |
+| `--cut-from bottom` | Takes a crop's whole cut from the `top`, `bottom`, `left` or `right`, if the crop is on that pair of sides. The cut stops at the protected area, and the opposite side gives the rest. It adds no crop, moves no bars and changes no size. |
 | `--filters` | Adds a last column, with each size's filter in the form that encoders take. |
 
 | Demand | Meaning |

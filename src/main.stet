@@ -6,7 +6,7 @@ import ./ladder { Request }
 import ./notation
 import ./report
 import ./solver { Policy }
-import ./source { Source }
+import ./source { Side, Source }
 import ./window { Percent }
 
 type OneOrMore = List<Text> where it.size > 0, "is needed at least once"
@@ -22,6 +22,7 @@ data Options {
   allow: Text = "pixel,crop,pad",  // the compromises to use, best first, or none
   share: Bool,  // give devices one size for each target where they can share it
   chroma: Text = "444",  // 420 keeps sizes, cuts and bars even, 422 only across, and 444 neither
+  cut_from: Side?,  // the side that a crop takes its cut from, as far as --protect allows
   filters: Bool,  // add a column with the filter that an encoder needs for each size
 }
 
@@ -34,12 +35,14 @@ Options is cli.Cli {
   slack as "--slack PERCENT"
   allow as "--allow LIST"
   chroma as "--chroma FORMAT"
+  cut_from as "--cut-from SIDE"
 }
 
 fn read_source(options: Options) -> Source {
   whole = Source {
     ..Source(notation.source_frame(options.source), notation.pixel_shape(options.pixel)),
     chroma: notation.chroma_format(options.chroma),
+    cut_from: options.cut_from,
   }
 
   area = options.protect else return whole

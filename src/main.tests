@@ -225,10 +225,126 @@ test "a crop that keeps an odd side tells the encoder not to round it" with scen
   })
 }
 
-test "--help gives --chroma and --filters" with scenarios {
+test "--cut-from bottom takes the whole cut there, and leaves the other pair alone" with scenarios {
+  expected = """
+    Source: 1998x1080 with 1:1 pixels, displayed as 37:20
+
+    target     size       pixel  compromise                     distortion  devices
+    1920x1080  1920x1040  1:1    crop 2 left, 2 right (0.201%)  0.008%      web,tv
+    1920x1080  1850x1000  1:1    exact                          none        web
+    1280x720   1258x680   1:1    exact                          none        web
+    1280x720   1248x672   1:1    crop 0 top, 4 bottom (0.371%)  0.015%      web,tv
+    360p       666x360    1:1    exact                          none        web
+    360p       656x352    1:1    crop 0 top, 8 bottom (0.741%)  0.010%      web,tv
+
+    """
+  with_tool(() => {
+    options = "-t 1920x1080 -t 1280x720 -t 360p -d web:mod=2 -d tv:mod=16 --cut-from bottom"
+    expect run_command("1998x1080 --protect 1900x1000 {options}")
+      == CommandResult { stdout: expected }
+  })
+}
+
+test "--cut-from top moves the filter's crop too" with scenarios {
+  expected = """
+    Source: 720x486 with 10:11 pixels, displayed as 400:297
+
+    target  size     pixel  compromise                     distortion  devices  filter
+    480p    624x464  1:1    rounding                       0.147%      tv       scale=624:464,setsar=1/1
+    360p    480x352  1:1    crop 6 top, 0 bottom (1.235%)  none        tv       crop=720:480:0:6,scale=480:352,setsar=1/1
+
+    """
+  with_tool(() => {
+    options = "-t 480p -t 360p -d tv:mod=16 --chroma 420 --filters --cut-from top"
+    expect run_command("720x486 --pixel 10:11 --protect 660x440 {options}")
+      == CommandResult { stdout: expected }
+  })
+}
+
+test "--cut-from left places a shared size's cut" with scenarios {
+  expected = """
+    Source: 2048x858 with 1:1 pixels, displayed as 1024:429
+
+    target    size      pixel  compromise                      distortion  devices    filter
+    1280x720  1264x528  1:1    crop 0 top, 2 bottom (0.234%)   0.060%      web,phone  crop=2048:856:0:0,scale=1264:528,setsar=1/1
+    854x480   848x352   1:1    crop 4 top, 4 bottom (0.933%)   0.014%      web,phone  crop=2048:850:0:4,scale=848:352,setsar=1/1
+    640x360   608x256   1:1    crop 10 left, 0 right (0.489%)  0.013%      web,phone  crop=2038:858:10:0,scale=608:256,setsar=1/1
+
+    """
+  with_tool(() => {
+    options = "-d web:mod=2 -d phone:mod=16 --share --chroma 420 --filters --cut-from left"
+    expect run_command("2048x858 --protect 1900x800 -t 1280x720 -t 854x480 -t 640x360 {options}")
+      == CommandResult { stdout: expected }
+  })
+}
+
+test "--cut-from right leaves the left edge whole" with scenarios {
+  expected = """
+    Source: 1998x1080 with 1:1 pixels, displayed as 37:20
+
+    target     size       pixel  compromise                     distortion  devices  filter
+    1920x1080  1920x1040  1:1    crop 0 left, 4 right (0.201%)  0.008%      tv       crop=1994:1080:0:0,scale=1920:1040,setsar=1/1
+    360p       656x352    1:1    crop 4 top, 4 bottom (0.741%)  0.010%      tv       crop=1998:1072:0:4,scale=656:352,setsar=1/1
+
+    """
+  with_tool(() => {
+    options = "-t 1920x1080 -t 360p -d tv:mod=16 --filters --cut-from right"
+    expect run_command("1998x1080 --protect 1900x1000 {options}")
+      == CommandResult { stdout: expected }
+  })
+}
+
+test "--cut-from doesn't move bars" with scenarios {
+  expected = """
+    Source: 1998x1080 with 1:1 pixels, displayed as 37:20
+
+    target     size       pixel  compromise                      distortion  devices  filter
+    1920x1080  1920x1080  1:1    pad 21 top, 21 bottom (3.889%)  0.016%      disc     scale=1920:1038,pad=1920:1080:0:21,setsar=1/1
+
+    """
+  with_tool(() => {
+    options = "-t 1920x1080 -d disc:mod=1920x1080 --allow pad --filters --cut-from bottom"
+    expect run_command("1998x1080 --protect 1900x1000 {options}")
+      == CommandResult { stdout: expected }
+  })
+}
+
+test "with --chroma 422, a cut from the top may be odd, and an odd height isn't marked"
+    with scenarios {
+  expected = """
+    Source: 1920x817 with 1:1 pixels, displayed as 1920:817
+
+    target  size      pixel  compromise                     distortion  devices  filter
+    480p    1088x464  1:1    crop 2 left, 2 right (0.209%)  0.015%      tv       crop=1916:817:2:0,scale=1088:464,setsar=1/1
+    360p    832x352   1:1    crop 5 top, 0 bottom (0.612%)  0.038%      tv       crop=1920:812:0:5,scale=832:352,setsar=1/1
+
+    """
+  with_tool(() => {
+    options = "-t 480p -t 360p -d tv:mod=16 --chroma 422 --filters --cut-from top"
+    expect run_command("1920x817 --protect 1860x780 {options}")
+      == CommandResult { stdout: expected }
+  })
+}
+
+test "--cut-from stops at the protected area, and the size stays the same" with scenarios {
+  expected = """
+    Source: 1998x1080 with 1:1 pixels, displayed as 37:20
+
+    target  size     pixel  compromise                     distortion  devices  filter
+    360p    656x352  1:1    crop 3 top, 5 bottom (0.741%)  0.010%      tv       crop=1998:1072:0:3,scale=656:352,setsar=1/1
+
+    """
+  with_tool(() => {
+    options = "-t 360p -d tv:mod=16 --filters --cut-from bottom"
+    expect run_command("1998x1080 --protect 1998x1060+0+15 {options}")
+      == CommandResult { stdout: expected }
+  })
+}
+
+test "--help gives --chroma, --filters and --cut-from" with scenarios {
   with_tool(() => {
     help = run_command("--help").stdout
-    expect help.contains("--chroma") and help.contains("--filters")
+    expect help.contains("--chroma") and help.contains("--filters") and help.contains("--cut-from")
   })
 }
 
@@ -300,6 +416,9 @@ test "exits with 2 for a mistake on the command line" with scenarios {
     expect is_refused("1920x1080 -t 720p -d tv --slack 101", "--slack")
     expect is_refused("1920x1080 -t 720p -d tv --pixel 1:1 --pixel 4:3", "given twice")
     expect is_refused("1920x1080 -t 720p -d tv --chroma 411", `--chroma "411": expected 420`)
+    expect is_refused("1920x1080 -t 720p -d tv --cut-from middle", "cut-from")
+    expect is_refused("1920x1080 -t 720p -d tv --cut-from top --cut-from left", "given twice")
+    expect is_refused("1920x1080 -t 720p -d tv --cut-from top --cut-from top", "given twice")
     expect run_command("--help").stdout.contains("usage")
   })
 }
