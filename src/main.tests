@@ -439,7 +439,7 @@ fn device_argument(device: Device) -> Text {
 }
 
 fn command_line(request: Request) -> Text {
-  Source { frame, pixel, protected, chroma, .. } = request.source
+  Source { frame, pixel, protected, chroma, cut_from } = request.source
   Policy { slack, methods } = request.policy
   allowed = if methods.is_empty() { "none" } else { methods.map(method => method.name).join(",") }
   var line = "{frame} --pixel {pixel} --chroma {chroma.digits} --slack {slack} --allow {allowed}"
@@ -447,6 +447,7 @@ fn command_line(request: Request) -> Text {
   for target in request.targets { line.add(" -t {target.name}") }
   for device in request.devices { line.add(" -d {device_argument(device)}") }
   if request.shares_sizes { line.add(" --share") }
+  if cut_from is some(side) { line.add(" --cut-from {side.name}") }
   line
 }
 
@@ -480,5 +481,32 @@ test "a printed table keeps the spec's rules, and reads back as its ladder" with
     }
 
     expect model.rarest_count(printed) > 50
+  })
+}
+
+// Checks that the side changes nothing but where cuts are, and returns whether it moved any.
+fn check_cut_from(request: Request, side: Side) -> Bool {
+  one_sided = Request { ..request, source: Source { ..request.source, cut_from: side } }
+  _ = check_command(one_sided)
+
+  (before, after) = (run_command(command_line(request)), run_command(command_line(one_sided)))
+  expect read_back.with_total_cuts(after.stdout) == read_back.with_total_cuts(before.stdout)
+  expect (after.exit_code, after.stderr) == (before.exit_code, before.stderr)
+  after.stdout != before.stdout
+}
+
+test "--cut-from only moves cuts, and the table and its filters keep the rules" with scenarios {
+  set_time_limit(120s)
+  (chroma, side) = (each(Chroma.all), each(Side.all))
+  with_tool(() => {
+    var moved = 0
+    for seed in 0..800 {
+      shares_sizes = seed % 2 == 0
+      small = cases.request(u64(seed), cases.small, chroma, shares_sizes)
+      film = cases.request(u64(seed), cases.film, chroma, shares_sizes)
+      moved += [small, film].count(request => check_cut_from(request, side))
+    }
+
+    expect moved > 10
   })
 }

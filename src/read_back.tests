@@ -159,6 +159,14 @@ fn cells_of(line: Str) -> List<Str> {
   line.split_text("  ").map(cell => cell.trim()).filter(cell => not cell.is_empty())
 }
 
+// Returns the cells of each line, with a crop's total in place of its two cuts.
+pub fn with_total_cuts(output: Str) -> List<List<Text>> {
+  output.lines().map(line => cells_of(line).map(cell => match cell.words().list() {
+    ["crop", near, side, far, _, share] => "crop {side} {number(near) + number(far)} {share}"
+    else => "{cell}"
+  }))
+}
+
 fn is_about(line: Str, rung: Rung) -> Bool { line.cut(' ').0.split(',').has(rung.target.name) }
 
 // Checks that every row keeps the rules, and that the output says just what the rungs hold.

@@ -10,6 +10,15 @@ grep -q '^65535p .* flexible$' out
   -t 65535p -t 65535x60001 -d fine -d coarse:mod=4095 -d flexible:pixels=any > out
 grep -q ' flexible  *scale=65534:65534,setsar=65533/65535:max=65535$' out
 
+# A crop of an odd source, with the whole cut on each side in turn.
+for case in "top 65534x60000 65535:60001:0:5534" "bottom 65534x60000 65535:60001:0:0" \
+  "left 60000x65534 60001:65535:5534:0" "right 60000x65534 60001:65535:0:0"; do
+  set -- $case
+  "$PROGRAM" 65535x65535 --protect 1x1 --allow crop --chroma 420 --filters --cut-from "$1" \
+    -t 65535p -d "one:mod=$2" > out
+  grep -q " crop=$3:exact=1," out
+done
+
 # No frame suits this one, so the search has to try millions of them.
 code=0
 "$PROGRAM" 65535x65534 -t 65535p -d even:mod=2 --allow crop > out 2> err || code=$?
