@@ -3,7 +3,7 @@
 import ./chroma { Chroma, Step }
 import ./geometry { Area, Frame, PixelShape, Pixels }
 import ./ratio { Ratio }
-import ./source { Source }
+import ./source { Side, Source }
 
 pub type Compromise =
   | exact
@@ -47,6 +47,8 @@ pub type Fit {
   // Each cut and each bar is whole steps.
   claim leaves_whole_steps(@kept, @source.frame, @source.chroma)
   claim leaves_whole_steps(@picture, @frame, @source.chroma)
+  // A cut is all on the side to cut from, unless one more step there is protected.
+  claim if @source.cut_from is some(side) { cuts_most_from(side, @kept, @source) }
 
 // Square pixels and the source's own aren't a compromise.
 pub spec fn is_usual(pixel: PixelShape, source: Source) -> Bool {
@@ -75,6 +77,17 @@ pub spec fn leaves_whole_steps(area: Area, frame: Frame, chroma: Chroma) -> Bool
     and area.top % chroma.down == 0
     and (frame.width - area.size.width - area.left) % chroma.across == 0
     and (frame.height - area.size.height - area.top) % chroma.down == 0
+}
+
+// Whether the opposite side loses nothing, or else one more step from this side is protected.
+pub spec fn cuts_most_from(side: Side, kept: Area, source: Source) -> Bool {
+  Source { frame, protected, chroma, .. } = source
+  match side {
+    :top => kept.bottom() == frame.height or kept.top + chroma.down > protected.top
+    :bottom => kept.top == 0 or kept.bottom() - chroma.down < protected.bottom()
+    :left => kept.right() == frame.width or kept.left + chroma.across > protected.left
+    :right => kept.left == 0 or kept.right() - chroma.across < protected.right()
+  }
 }
 
 // This is 0 if the two are displayed in the same shape, and positive if `to` looks wider.
@@ -142,6 +155,26 @@ pub fn Fit.cropped(source: Source, frame: Frame, pixel: PixelShape) -> Fit? {
   compromise = if size == source.frame { unaltered(source, frame, pixel) } else { :crop }
   kept = try source.keep(size)
   Fit { source, frame, pixel, kept, picture: Area { size: frame }, compromise }
+}
+
+// Choosing a side doesn't change whether a crop suits a frame, or how much it cuts, and moves it
+// only between that side and its opposite.
+pub proof fn side_only_moves_a_crop(source: Source, side: Side, frame: Frame, pixel: PixelShape) {
+  require source.cut_from is none, is_usual(pixel, source)
+
+  claim if Fit.cropped(source, frame, pixel) returns centered
+      and Fit.cropped(Source { ..source, cut_from: side }, frame, pixel) returns moved {
+    (centered is none) == (moved is none)
+      and if centered is some(before) and moved is some(after) {
+        differs_only_in_place(before, after, side)
+      }
+  }
+}
+
+spec fn differs_only_in_place(a: Fit, b: Fit, side: Side) -> Bool {
+  (a.frame, a.pixel, a.picture, a.compromise) == (b.frame, b.pixel, b.picture, b.compromise)
+    and a.kept.size == b.kept.size
+    and if side is :top | :bottom { a.kept.left == b.kept.left } else { a.kept.top == b.kept.top }
 }
 
 // Scales the whole source to fill the frame, and restores its shape by changing the pixel's, to

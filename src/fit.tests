@@ -1,5 +1,3 @@
-import ./source { Side }
-
 const hd = Source(Frame(1920, 1080))
 
 fn padded(source: Source, frame: Frame) -> Fit? { Fit.padded(source, frame, geometry.square) }
