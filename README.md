@@ -79,6 +79,10 @@ rule. Those checks run every time, and are proved to be enough for these:
 - No picture is enlarged, in stored columns or rows, and no crop cuts into the protected area.
 - No picture is more than half a step from its true shape, in its width or else in its height.
 - Each cut and each bar is whole steps.
+- With `--cut-from`, the opposite side loses nothing, unless one more step from the chosen side
+  would cut into the protected area.
+- `--cut-from` doesn't change whether a crop suits a frame or how much it cuts, and doesn't move a
+  crop on the other pair of sides. That the rest of the table is then the same is only tested.
 
 **The ladder,** with or without `--share`:
 - A size fits in its target. It has just the compromise that it's called, and no crop, bars or new
@@ -104,20 +108,24 @@ hold too:
   `exact`, `rounding`, `wider` and `narrower`, and a distortion of `none`, are true of it.
 - With `--filters`, a row has its own size's filter. That filter's parts, applied to the source, give
   just that size, pixel shape, crop and bars, and no crop, scale or pad is there that does nothing.
-  Writing the parts out as text is only tested.
+  Its crop is marked exact just if a side that it keeps isn't whole steps. Writing the parts out as
+  text is only tested.
 
 ## What's only tested
 - The rest of the choice: between two kinds of pixel, among frames outside the slack, among the
   methods, and of the new pixel shape and the rounding and place of a crop or bars. Also the steps
   that each `--chroma` stands for, and the reason that's given when there's no size. All of it is
   compared with a slow model that tries every frame, on 10,000 small cases and 2,000 in real film
-  formats, up to 8K and `pixels=any`. Each is run with every `--chroma`.
+  formats, up to 8K and `pixels=any`. Each is run with every `--chroma`. The crops among
+  3,600 of them are run with every `--cut-from` too.
 - How far below its target a size can be, and that a device whose `max` is within the slack is served.
 - Which devices `--share` puts together, and the size that they get. 1,200 ladders are compared with
   the model's, both with and without it, and with every `--chroma`.
 - Reading the command line, and printing: the heading, the columns, the percentages, the lines about
   unserved devices and the exit code. 800 random commands have their output read back, and checked
   against the spec's rules by its own numbers, with every `--chroma`. The example above is run too.
+- That `--cut-from` changes nothing in the output but the place of a cut, and no exit code. 1,600
+  random commands are run with and without it, for every side and `--chroma`.
 - A filter's text. Those commands are run with `--filters` too, and each filter is read back and
   applied to the source's measurements. No real encoder is run.
 - That no input makes the program crash, and that the search ends.
