@@ -70,8 +70,8 @@ frame, for each device and target. With a wide slack, that can take two seconds 
 65535 pixels.
 
 ## What's proved
-The proofs start from a request that has been read, and end at the table's cells. They cover every
-run that finishes.
+The proofs start once the command line has been read, and end at the table's cells. They cover every
+run that finishes. A step is 1 or 2 pixels, as `--chroma` sets it.
 
 **Each size.** The search checks each frame that it tries, and passes over one that would break a
 rule. Those checks run every time, and are proved to be enough for these:
@@ -85,22 +85,28 @@ rule. Those checks run every time, and are proved to be enough for these:
   crop on the other pair of sides. That the rest of the table is then the same is only tested.
 
 **The ladder,** with or without `--share`:
-- A size fits in its target. It has just the compromise that it's called, and no crop, bars or new
+- A size fits in its target. It has just the compromise that its row names, and no crop, bars or new
   pixel shape that `--allow` leaves out. A crop or bars are on one pair of sides.
 - A size's width and height are whole steps.
 - A size lists at least one device: all of the given ones whose limits it meets, and no other.
 - At each target, a device is either listed for a size or counted as unserved, and never both. It's
   unserved only if the search for that device alone finds nothing.
-- A target's sizes come largest first, and none is repeated.
+- A target's sizes come largest first, by area.
+- None of a target's sizes is repeated. It's proved only that two rows differ in something, which may
+  be just how the compromise is described. So one size can still get two rows (see REVIEWS.md).
 
-**The choice of size,** without `--share`, and among frames of whole steps. If a device takes an
-exact size within the slack, in square pixels or the source's own, it gets an exact size or else a
-picture with more lines. If the source's pixels are square, or the device doesn't take them, these
-hold too:
-- If the device takes an exact size within the slack, it gets the largest one.
-- If it takes an inexact frame within the slack that an allowed method suits, it gets a size whose
-  shape is at least as near. So it does for a frame that only needs rounding, except with
-  `--allow none`. Whether a method suits a frame is only tested.
+**The choice of size,** without `--share`. These compare what a device gets with the *nearby* frames
+that it can play. The ideal size is the largest of the film's shape that fits both the target and the
+source. A nearby frame's sides are whole steps, no longer than the ideal's, and shorter by at most
+the slack.
+- If a nearby frame is exact, in square pixels or the source's own, the device gets an exact size or
+  else a picture with more lines.
+
+If the source's pixels are square, or the device doesn't take them, these hold too:
+- If any nearby frames are exact, the device gets the largest of them.
+- If a compromise in `--allow` suits a nearby frame, the device gets a frame at least as near to the
+  film's shape. Whether a compromise suits a frame is only tested.
+- The same goes for a nearby frame that only needs rounding, except with `--allow none`.
 
 **The table's cells:**
 - Each size of each target has a row, a target with no size has `none`, and there are no other rows.
@@ -108,16 +114,16 @@ hold too:
   `exact`, `rounding`, `wider` and `narrower`, and a distortion of `none`, are true of it.
 - With `--filters`, a row has its own size's filter. That filter's parts, applied to the source, give
   just that size, pixel shape, crop and bars, and no crop, scale or pad is there that does nothing.
-  Its crop is marked exact just if a side that it keeps isn't whole steps. Writing the parts out as
-  text is only tested.
+  Its crop is marked for `:exact=1` just if the width or the height that it keeps isn't whole steps.
+  Writing the parts out as text is only tested.
 
 ## What's only tested
-- The rest of the choice: between two kinds of pixel, among frames outside the slack, among the
-  methods, and of the new pixel shape and the rounding and place of a crop or bars. Also the steps
-  that each `--chroma` stands for, and the reason that's given when there's no size. All of it is
-  compared with a slow model that tries every frame, on 10,000 small cases and 2,000 in real film
-  formats, up to 8K and `pixels=any`. Each is run with every `--chroma`. The crops among
-  3,600 of them are run with every `--cut-from` too.
+- The rest of the choice: between two kinds of pixel, among frames that are past the ideal size or
+  below the slack, among the compromises, and of the new pixel shape and the rounding and place of a
+  crop or bars. Also the steps that each `--chroma` stands for, and the reason that's given when
+  there's no size. All of it is compared with a slow model that tries every frame, on 10,000 small
+  cases and 2,000 in real film formats, up to 8K and `pixels=any`. Each is run with every `--chroma`.
+  The crops among 3,600 of them are run with every `--cut-from` too.
 - How far below its target a size can be, and that a device whose `max` is within the slack is served.
 - Which devices `--share` puts together, and the size that they get. 1,200 ladders are compared with
   the model's, both with and without it, and with every `--chroma`.
