@@ -51,3 +51,54 @@ An earlier ticket settled the rules behind these three. This is what they can co
 - `1828x1556 --pixel 2:1 -t 1920x1080 -d a:mod=2` gets an exact 1828x778. With `pixels=any`, it gets an
   inexact 1250x1064, which has more lines but fewer pixels.
 - `1920x1080 -t 360p -d a:mod=16 -d b:mod=10 -d c:mod=6 --share` gets 480x240, with 11% of it bars.
+
+## 2027-01-08, second review, at cb2dc25
+One more small bug was found, and the one above turns out to happen with the default slack too. No
+wrong size was seen.
+
+### What was tried
+The first review checked that each answer is valid. This one asked whether it's the best, and how
+the answers to related commands compare.
+- 29,900 commands for one device, on real film formats, against a new brute-force model that uses
+  exact fractions and follows NOTES.md. They varied every option that affects the choice. The size,
+  pixel shape, compromise, place of a cut or bars, and exit code all agreed.
+- 20,000 sets of two or three devices: each alone, together, in reverse order and with `--share`.
+  Without `--share`, their order never changed a size.
+- Whole ladders from 2160p to 144p, comparing each target with those below it.
+- Speed. 30,000 commands with extreme numbers and `pad` allowed took at most 0.02 seconds, and 1,200
+  at 4K to 8K without it took at most 0.7. Up to 10,000 devices or 2,000 targets took at most 1.2.
+  None crashed.
+- Options with no value, odd ways to write a number, and names with wide characters or bad UTF-8.
+- There's still no real encoder to run the filters.
+
+### Bug: two targets with the same outcome don't share a row
+
+    $ ladder 2880x2160 --pixel 2:1 -t 2160p -t 1080p --filters \
+        -d disc:mod=1920x1080,max=1920x1080,pixels=any
+
+The right answer is one row, for `2160p,1080p`, since NOTES.md says that targets with the same
+outcome share rows. The program exits with 0, and prints two rows with the same frame, pixel shape,
+device and filter. The same video seems to cost 33% at one target and 25% at the other, and a script
+would encode it twice. It needs a source whose pixels aren't square, and was seen in 1 of 20,000
+ladders.
+
+    2160p   1920x1080  3:2    pixels wider than 1:1 (33.334%)     none        disc     scale=1920:1080,setsar=3/2
+    1080p   1920x1080  3:2    pixels narrower than 2:1 (25.000%)  none        disc     scale=1920:1080,setsar=3/2
+
+### The first review's bug, with the default slack
+It's still there. This prints 512x320 at 10:9 twice, where the right answer is one row:
+
+    $ ladder 720x480 --pixel 32:27 -t 544x576 -d a:mod=64,pixels=any -d b:mod=64,pixels=16
+
+### For the owner to decide
+Each of these follows NOTES.md, so none counts as a bug, but each could hurt a user.
+1. **A lower target can get a larger frame than a higher one.** The kind of pixel is chosen afresh
+   at each target. `720x576 --pixel 64:45 -t 270p -t 240p -d tv:mod=16,pixels=any` gives 320x256 at
+   270p, and 432x240 at 240p, which has 27% more pixels. A player that steps down would have more to
+   decode. It was common with such sources and `pixels=any`, and wasn't seen with square pixels.
+2. **Looser limits can leave a device with nothing.** `1920x1080 -t 480p -d old:max=720x480` exits
+   with 1, and says that its limits allow no size near this target. With the stricter
+   `old:mod=720x480,max=720x480`, it gets 720x480.
+3. **`--share` can take away a device's only size.** `1920x1080 -t 480p -d dvd:mod=720x480
+   -d tv:mod=32 -d old:max=720x480` serves all three, and exits with 0. With `--share`, `dvd` and `tv`
+   get 1440x480, with 41% of it bars, `old` gets nothing, and it exits with 1.
