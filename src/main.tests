@@ -341,6 +341,58 @@ test "--cut-from stops at the protected area, and the size stays the same" with 
   })
 }
 
+test "a 720p device gets a wide film at 720p" with scenarios {
+  expected = """
+    Source: 2048x858 with 1:1 pixels, displayed as 1024:429
+
+    target  size      pixel  compromise  distortion  devices
+    720p    1246x522  1:1    rounding    0.002%      p
+
+    """
+  with_tool(() => {
+    expect run_command("2048x858 -t 720p -d p:max=1280x720") == CommandResult { stdout: expected }
+  })
+}
+
+test "a shorter device, or one in a box of a given width, isn't sought at its own width"
+    with scenarios {
+  expected = """
+    Source: 1920x1080 with 1:1 pixels, displayed as 16:9
+
+    target        size     pixel  compromise  distortion  devices
+    720p,854x480  none
+    480p          720x405  1:1    exact       none        old
+
+    720p,854x480 doesn't serve old: its limits allow no size near this target
+
+    """
+  with_tool(() => {
+    expect run_command("1920x1080 -t 720p -t 854x480 -t 480p -d old:max=720x480") == CommandResult {
+      exit_code: 1,
+      stdout: expected,
+      stderr: "ladder: a target or a device has no size at all\n",
+    }
+  })
+}
+
+test "devices share a size at 720p by the max that they have in common" with scenarios {
+  expected = """
+    Source: 2048x858 with 1:1 pixels, displayed as 1024:429
+
+    target  size      pixel  compromise                     distortion  devices    filter
+    1080p   2048x858  1:1    exact                          none        web        setsar=1/1
+    720p    1264x528  1:1    crop 0 top, 2 bottom (0.234%)  0.060%      web,phone  crop=2048:856:0:0,scale=1264:528,setsar=1/1
+
+    1080p doesn't serve phone: its limits allow no size near this target
+
+    """
+  with_tool(() => {
+    options = "-d web:mod=2 -d phone:mod=16,max=1280x720 --share --chroma 420 --filters"
+    expect run_command("2048x858 --protect 2000x840 -t 1080p -t 720p {options}")
+      == CommandResult { stdout: expected }
+  })
+}
+
 test "--help gives --chroma, --filters and --cut-from" with scenarios {
   with_tool(() => {
     help = run_command("--help").stdout
