@@ -1,7 +1,7 @@
 // Chooses the best size for one target and one set of demands.
 import ./device { Demands }
 import ./fit { Fit, is_starting_pixel, is_within_half_a_step, skew }
-import ./geometry { Extent, Frame, Nearness, PixelShape }
+import ./geometry { Extent, Frame, Nearness, PixelShape, Pixels }
 import ./ratio { Ratio }
 import ./source { Source }
 import ./window { Percent, Window, exact_is_nearest, is_close, is_nearer, is_within_slack }
@@ -133,6 +133,21 @@ pub fn best_fit(source: Source, target: Frame, demands: Demands, policy: Policy)
   }
 
   best?.fit else fail refusal
+}
+
+// At a target of any width, a device that's tall enough is never refused if it would be served in a
+// box of its own width.
+pub proof fn any_width_loses_no_device(
+  source: Source,
+  lines: Pixels,
+  demands: Demands,
+  policy: Policy,
+) {
+  require lines <= demands.max_frame.height
+
+  claim if best_fit(source, Frame(demands.max_frame.width, lines), demands, policy) returns _ {
+    not (best_fit(source, Frame(geometry.max_pixels, lines), demands, policy) fails _)
+  }
 }
 
 pub spec fn meets_limits(fit: Fit, demands: Demands) -> Bool {

@@ -171,3 +171,16 @@ test "with padding, a device is served if its max is within the slack" {
     }
   }
 }
+
+test "with padding, a device of any width is served at a height that it's tall enough for" {
+  chroma = each(Chroma.all)
+  for seed in 0..500 {
+    Case { source, target, demands, policy } = cases.film(u64(seed), chroma)
+    any_width = Frame(65_535, target.height)
+    for width in [426, 720, 1280, 1920, 4096] {
+      limited = Demands { ..demands, max_frame: Frame(width, target.height) }
+      fit = best_fit(source, any_width, limited, Policy { ..policy, methods: [:pad] })
+      expect limited.accept(fit.frame, fit.pixel)
+    }
+  }
+}
