@@ -36,8 +36,12 @@
 - A frame may pass the ideal size, up to the next multiple, but never the target. With bars, it may
   be larger than the source.
 - A device's `max` is rounded down to a multiple in the same way, if it's within the slack. One
-  that's beyond it takes no size lower, so the device is unserved there unless rounding down meets
-  it.
+  that's beyond it takes no size lower, so the device has no size of its own there, unless rounding
+  down meets it or the next rule applies.
+- At a target of any width (`720p` or `65535x720`), a device that has no size of its own, and whose
+  `max` is at least as tall as the target, gets what it would in a box of its `max` width by the
+  target's height. So do devices that `--share` tries together, by the `max` that they have in
+  common. The reason is "its limits allow no size" only if that's true of both boxes.
 - The smallest compromise is the frame nearest in shape that an allowed method suits, and the larger
   of two as near. `--allow`'s order only chooses among the methods for that frame.
 - If no allowed method suits a frame, but it's within half a step, it's used as `rounding`. Only

@@ -42,6 +42,9 @@ The operand is the source's size in stored pixels. Sizes and terms run from 1 to
 | `max=1920x1080` | The largest frame. |
 | `pixels=square`, `any`, `255` | The pixel shapes that it shows. A number is the largest term allowed. It's `square` by default. |
 
+If a film is too wide for a device at a target such as `720p`, and the device's `max` is tall enough,
+it gets the size for a box of its own width. So `max=1280x720` gets a 2048x858 film at 1246x522.
+
 ## What it prints
 Each size lists every device that can play it, and one of these:
 - `exact`: the whole picture fills the frame, in exactly the source's displayed shape.

@@ -295,7 +295,7 @@ fn expected_answer(case: Case) -> Answer? {
   if is_nearer(own.rank, square.rank) { own.answer } else { square.answer }
 }
 
-pub fn expected_outcome(case: Case) -> Outcome {
+fn outcome_in_box(case: Case) -> Outcome {
   if expected_answer(case) is some(answer) { return :found(answer) }
   has_frames = [Ratio(1, 1), case.source.pixel].any(pixel => {
     max(pixel.numerator, pixel.denominator) <= case.demands.max_pixel_term
@@ -303,6 +303,20 @@ pub fn expected_outcome(case: Case) -> Outcome {
   })
 
   :refused(if has_frames { :no_fit } else { :no_frame })
+}
+
+pub fn expected_outcome(case: Case) -> Outcome {
+  first = outcome_in_box(case)
+  limit = case.demands.max_frame
+  if first is :found(_) or case.target.width < 65_535 or limit.height < case.target.height {
+    return first
+  }
+
+  match (first, outcome_in_box(Case { ..case, target: Frame(limit.width, case.target.height) })) {
+    (_, :found(answer)) => :found(answer)
+    (:refused(:no_frame), :refused(:no_frame)) => :refused(:no_frame)
+    else => :refused(:no_fit)
+  }
 }
 
 fn actual_outcome(case: Case) -> Outcome {
@@ -347,6 +361,17 @@ test "the solver agrees with trying everything on real films" {
   chroma = each(Chroma.all)
   solved = compare(List.filled_by(2000, seed => cases.film(u64(seed), chroma)))
   expect 1000 < solved.size < 1900 and rarest_count(solved) > 50
+}
+
+test "the solver agrees with trying everything at targets of any width" {
+  set_time_limit(120s)
+  chroma = each(Chroma.all)
+  all = List.filled_by(5000, seed => {
+    case = cases.small(u64(seed), chroma)
+    Case { ..case, target: Frame(65_535, case.target.height) }
+  })
+
+  expect compare(all).size > all.count(case => outcome_in_box(case) is :found(_)) + 30
 }
 
 test "the solver agrees with trying everything on where a cut from one side goes" {

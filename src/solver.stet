@@ -51,6 +51,42 @@ pub fn best_fit(source: Source, target: Frame, demands: Demands, policy: Policy)
     is_size_for(result, source, target, policy) and meets_limits(result, demands)
   }
 
+  // A narrower box is only a last resort, so what `best_in_box` claims of its choice holds here.
+  claim if best_in_box(source, target, demands, policy) returns best { succeeds and result == best }
+
+  best_in_box(source, target, demands, policy) catch refusal {
+    box = narrower_box(target, demands.max_frame) else fail refusal
+    best_in_box(source, box, demands, policy) catch :no_frame { fail refusal }
+  }
+}
+
+// A target of any width can be narrowed to the width of a device that's tall enough for it.
+fn narrower_box(target: Frame, max_frame: Frame) -> Frame? {
+  if target.width != geometry.max_pixels or max_frame.height < target.height { return none }
+  if max_frame.width < target.width { Frame(max_frame.width, target.height) } else { none }
+}
+
+// At a target of any width, a device that's tall enough is never refused if it would be served in a
+// box of its own width.
+pub proof fn any_width_loses_no_device(
+  source: Source,
+  lines: Pixels,
+  demands: Demands,
+  policy: Policy,
+) {
+  require lines <= demands.max_frame.height
+
+  claim if best_fit(source, Frame(demands.max_frame.width, lines), demands, policy) returns _ {
+    not (best_fit(source, Frame(geometry.max_pixels, lines), demands, policy) fails _)
+  }
+}
+
+// Seeks a size near the largest of the film's shape that fits both the target and the source.
+fn best_in_box(source: Source, target: Frame, demands: Demands, policy: Policy) -> Fit {
+  claim if succeeds {
+    is_size_for(result, source, target, policy) and meets_limits(result, demands)
+  }
+
   // In either kind of pixel, an exact size is only given up for a picture with more lines.
   claim every frame: Frame, pixel: PixelShape {
     if is_starting_pixel(pixel, source)
@@ -133,21 +169,6 @@ pub fn best_fit(source: Source, target: Frame, demands: Demands, policy: Policy)
   }
 
   best?.fit else fail refusal
-}
-
-// At a target of any width, a device that's tall enough is never refused if it would be served in a
-// box of its own width.
-pub proof fn any_width_loses_no_device(
-  source: Source,
-  lines: Pixels,
-  demands: Demands,
-  policy: Policy,
-) {
-  require lines <= demands.max_frame.height
-
-  claim if best_fit(source, Frame(demands.max_frame.width, lines), demands, policy) returns _ {
-    not (best_fit(source, Frame(geometry.max_pixels, lines), demands, policy) fails _)
-  }
 }
 
 pub spec fn meets_limits(fit: Fit, demands: Demands) -> Bool {

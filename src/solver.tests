@@ -25,6 +25,15 @@ test "a max within the slack is rounded down to a multiple, as a target is" {
   expect best_fit(flat, box, phone, Policy { slack: 7, methods: [:pad] }).frame == Frame(416, 224)
 }
 
+test "at any width, a device's limits are blamed only if neither box has a frame" {
+  // Only the device's own box has frames, and none of them is exact.
+  phone = Demands { max_frame: Frame(1280, 720) }
+  expect best_fit(Source(Frame(2048, 858)), Frame(65_535, 720), phone, exact_only) fails :no_fit
+
+  too_coarse = Demands { ..phone, width_step: 1281 }
+  expect best_fit(hd, Frame(65_535, 720), too_coarse, exact_only) fails :no_frame
+}
+
 test "a target above the source gets the source's size" {
   expect best_fit(hd, Frame(3840, 2160), Demands {}, exact_only).frame == Frame(1920, 1080)
 }
