@@ -393,6 +393,21 @@ test "devices share a size at 720p by the max that they have in common" with sce
   })
 }
 
+test "--share keeps a device's only size" with scenarios {
+  expected = """
+    Source: 1920x1080 with 1:1 pixels, displayed as 16:9
+
+    target    size      pixel  compromise                         distortion  devices
+    1920x480  1440x480  1:1    pad 293 left, 294 right (40.764%)  0.040%      dvd,tv
+    1920x480  720x480   1:1    pad 37 top, 38 bottom (15.625%)    none        dvd,old
+
+    """
+  with_tool(() => {
+    options = "-d dvd:mod=720x480 -d tv:mod=32 -d old:max=720x480 --share"
+    expect run_command("1920x1080 -t 1920x480 {options}") == CommandResult { stdout: expected }
+  })
+}
+
 test "--help gives --chroma, --filters and --cut-from" with scenarios {
   with_tool(() => {
     help = run_command("--help").stdout
