@@ -34,6 +34,14 @@ pub fn build(request: Request) -> List<Rung> {
   request.targets.map(target => build_rung(request, target))
 }
 
+// A device that's served at a target without sharing is served there with it.
+pub proof fn sharing_loses_no_device(request: Request, target: Target, device: Device) {
+  claim if build_rung(Request { ..request, shares_sizes: false }, target) returns unshared
+      and build_rung(Request { ..request, shares_sizes: true }, target) returns shared {
+    if unshared.serves(device) { shared.serves(device) }
+  }
+}
+
 // The size fits in its target, and lists just the devices whose limits it meets: one or more.
 pub spec fn is_true_offer(request: Request, target: Target, offer: Offer) -> Bool {
   is_size_for(offer.fit, request.source, target.frame, request.policy)
