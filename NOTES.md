@@ -20,6 +20,7 @@
    Its crop ends with `:exact=1` just if the width or the height that it keeps isn't whole steps.
 9. `--cut-from` only places a cut. With or without it, each row has the same size, pixel shape, total
    cut, bars, distortion and devices, and the exit code is the same.
+10. A device that's served at a target without `--share` is served there with it.
 
 ## Other rules
 - With no `--protect`, the whole picture is protected.
@@ -60,6 +61,8 @@
   fewest whole steps that clear the protected area. If it can't, cropping doesn't suit that frame.
 - `--share` takes the devices in order, and puts each with the first group that still has a size. So
   it may not find the fewest sizes. A device with no size of its own joins no group.
+- A device that can play none of a target's shared sizes keeps the first row that lists it there
+  without `--share`, if there is one.
 - `--share` has no cap on what it gives up, since the table shows its cost.
 - A target's sizes are printed largest first. Percentages are rounded up, so none shows as 0.
 - A device's name has something visible, and no colon, comma, `=` or control character. Names have

@@ -120,6 +120,30 @@ pub fn request(
   Request { source, targets, devices, policy, shares_sizes }
 }
 
+// A small request whose many devices have few frames each. They often have no size of their own, or
+// play each other's, and different targets often come to the same sizes.
+pub fn crowded(seed: u64, chroma: Chroma, shares_sizes: Bool) -> Request {
+  var rng = random.new(~seed)
+  Case { source, policy, .. } = small(seed, chroma)
+  targets = List.filled_by(6, _ => {
+    frame = Frame(pick(edit rng, [16, 24, 32, 40, geometry.max_pixels]), 8 + rng.below(32))
+    Target { name: "{frame}", frame }
+  })
+
+  devices = List.filled_by(8, index => {
+    demands = Demands {
+      width_step: pick(edit rng, [2, 3, 4, 6, 8, 12]),
+      height_step: pick(edit rng, [2, 3, 4, 6, 8, 12]),
+      max_frame: Frame(12 + rng.below(40), 12 + rng.below(40)),
+      max_pixel_term: pick(edit rng, [1, 4, 9, 16]),
+    }
+
+    Device { name: "d{index}", demands }
+  })
+
+  Request { source, targets, devices, policy, shares_sizes }
+}
+
 fn pick<T: Copy>(edit rng: Rng, choices: [T]) -> T { choices[rng.below(choices.size)] }
 
 // Leaves fewer than `margins` columns unprotected, and fewer than as many rows.

@@ -29,7 +29,7 @@ pub fn build(request: Request) -> List<Rung> {
 
   claim every rung in result { accounts_for_devices(request, rung) }
   claim every rung in result { follows_solver(request, rung) }
-  claim every rung in result { is_in_order(rung.offers) }
+  claim every rung in result { is_in_order(rung.offers.map(offer => offer.fit)) }
 
   request.targets.map(target => build_rung(request, target))
 }
@@ -82,11 +82,10 @@ spec fn is_refused(request: Request, target: Target, entry: Unserved) -> Bool {
 }
 
 // The largest size comes first, and none is repeated.
-pub spec fn is_in_order(offers: [Offer]) -> Bool {
-  every later, offer in offers {
+pub spec fn is_in_order(fits: [Fit]) -> Bool {
+  every later, fit in fits {
     every earlier in 0..later {
-      offers[earlier].fit != offer.fit
-        and offers[earlier].fit.frame.area() >= offer.fit.frame.area()
+      fits[earlier] != fit and fits[earlier].frame.area() >= fit.frame.area()
     }
   }
 }
@@ -115,33 +114,60 @@ spec fn are_choices_for(choices: [Choice], request: Request, target: Target) -> 
   }
 }
 
+// Whether it's the size that one of the devices would get alone.
+spec fn is_own_size(request: Request, target: Target, fit: Fit) -> Bool {
+  any device in request.devices {
+    solver.best_fit(request.source, target.frame, device.demands, request.policy) returns best
+      and best == fit
+  }
+}
+
+spec fn is_playable_size(request: Request, target: Target, fit: Fit) -> Bool {
+  is_size_for(fit, request.source, target.frame, request.policy)
+    and any device in request.devices { meets_limits(fit, device.demands) }
+}
+
 // Each device has a size chosen for it, and is also listed for the other sizes that it can play.
 fn build_rung(request: Request, target: Target) -> Rung {
   claim result.target == target
   claim every offer in result.offers { is_true_offer(request, target, offer) }
   claim accounts_for_devices(request, result)
   claim follows_solver(request, result)
-  claim is_in_order(result.offers)
+  claim is_in_order(result.offers.map(offer => offer.fit))
 
-  var choices = List<Choice>(), unserved = List<Unserved>()
+  // Without sharing, there are no sizes but the devices' own. With it, those still decide who must
+  // be served.
+  claim every offer in result.offers {
+    request.shares_sizes or is_own_size(request, target, offer.fit)
+  }
+
+  claim every fit: Fit {
+    every device in request.devices {
+      if is_own_size(request, target, fit) and meets_limits(fit, device.demands) {
+        any offer in result.offers { offer.devices.has(device) }
+      }
+    }
+  }
+
+  var own = List<Fit>(), groups = List<Choice>(), unserved = List<Unserved>()
   for at, device in request.devices {
-    invariant are_choices_for(choices, request, target)
+    invariant are_choices_for(groups, request, target)
+    invariant every fit in own {
+      is_own_size(request, target, fit) and is_playable_size(request, target, fit)
+    }
+
     invariant every entry in unserved {
       request.devices.has(entry.device) and is_refused(request, target, entry)
     }
 
     invariant every done in request.devices[..at] {
-      if not request.shares_sizes
-          and solver.best_fit(
-            request.source, target.frame, done.demands, request.policy,
-          ) returns best {
-        any choice in choices { choice.fit == best }
+      if solver.best_fit(request.source, target.frame, done.demands, request.policy) returns best {
+        own.has(best)
       }
     }
 
     invariant every done in request.devices[..at] {
-      (any choice in choices { choice.includes(done.demands) })
-        or any entry in unserved { entry.device == done }
+      (any fit in own { plays(done, fit) }) or any entry in unserved { entry.device == done }
     }
 
     choice = choose(request, target, device.demands) catch e {
@@ -149,26 +175,31 @@ fn build_rung(request: Request, target: Target) -> Rung {
       continue
     }
 
-    if request.shares_sizes and join(edit choices, request, target, device.demands) { continue }
-    choices.push(choice)
-  }
-
-  var fits = List<Fit>()
-  for at, choice in choices {
-    invariant every fit in fits {
-      any made in choices { made.fit == fit }
+    own.push(choice.fit)
+    if request.shares_sizes and not join(edit groups, request, target, device.demands) {
+      groups.push(choice)
     }
-
-    invariant every done in choices[..at] { fits.has(done.fit) }
-    invariant every i, fit in fits { not fits[..i].has(fit) }
-
-    fits.push_unique(choice.fit)
   }
 
-  fits.sort_by(fit => -fit.frame.area())
+  // No device's own size is missing. Without this step, the proof takes a long search.
+  prove every fit: Fit {
+    if is_own_size(request, target, fit) { own.has(fit) }
+  }
 
-  // Every device plays the size that was chosen for it or for its group, or else was refused.
-  prove every choice in choices { fits.has(choice.fit) }
+  var fits = largest_first(own)
+  if request.shares_sizes {
+    fits = shared_sizes(groups.map(group => group.fit), fits, request.devices)
+  }
+
+  prove every fit in fits { is_playable_size(request, target, fit) }
+
+  // Every device plays one of the sizes, or else was refused.
+  prove every device in request.devices {
+    if (any fit in own { plays(device, fit) }) {
+      any fit in fits { plays(device, fit) }
+    }
+  }
+
   prove every device in request.devices {
     (any fit in fits { plays(device, fit) }) or any entry in unserved { entry.device == device }
   }
@@ -188,11 +219,53 @@ fn build_rung(request: Request, target: Target) -> Rung {
   }
 
   // Every size that was chosen is offered. Without this step, the proof takes a long search.
-  prove every choice in choices {
-    any offer in offers { offer.fit == choice.fit }
+  prove every fit in fits {
+    any offer in offers { offer.fit == fit }
   }
 
   Rung { target, offers, unserved }
+}
+
+// Drops repeats. Sizes of the same area stay in the order given.
+fn largest_first(sizes: [Fit]) -> List<Fit> {
+  claim every fit in result { sizes.has(fit) }
+  claim every fit in sizes { result.has(fit) }
+  claim is_in_order(result)
+
+  var fits = List<Fit>()
+  for at, size in sizes {
+    invariant every fit in fits { sizes.has(fit) }
+    invariant every done in sizes[..at] { fits.has(done) }
+    invariant every i, fit in fits { not fits[..i].has(fit) }
+
+    fits.push_unique(size)
+  }
+
+  fits.sort_by(fit => -fit.frame.area())
+  fits
+}
+
+// A device with no size of its own is in no group, so it may play none of the groups' sizes. It
+// then keeps the first unshared size that it plays.
+fn shared_sizes(of_groups: [Fit], unshared: [Fit], devices: [Device]) -> List<Fit> {
+  claim every fit in result { of_groups.has(fit) or unshared.has(fit) }
+  claim serves_as_many(result, unshared, devices)
+  claim is_in_order(result)
+
+  left_out = devices.filter(device => not of_groups.any(fit => plays(device, fit)))
+  kept = left_out.filter_map(device => first_played(device, unshared))
+  largest_first(of_groups + kept)
+}
+
+fn first_played(device: Device, fits: [Fit]) -> Fit? { fits.first_where(fit => plays(device, fit)) }
+
+// Whether each device that plays one of the `others` also plays one of the `fits`.
+spec fn serves_as_many(fits: [Fit], others: [Fit], devices: [Device]) -> Bool {
+  every device in devices {
+    if (any fit in others { plays(device, fit) }) {
+      any fit in fits { plays(device, fit) }
+    }
+  }
 }
 
 fn choose(request: Request, target: Target, demands: Demands) -> Choice {

@@ -68,6 +68,14 @@ fn expected_listing(request: Request, target: Target) -> Listing {
     })
   }
 
+  left_out = request.devices.filter(each => not rows.any(row => row.devices.has(each)))
+  if request.shares_sizes and not left_out.is_empty() {
+    unshared = expected_listing(Request { ..request, shares_sizes: false }, target).rows
+    for device in left_out {
+      if unshared.first_where(row => row.devices.has(device)) is some(row) { rows.push_unique(row) }
+    }
+  }
+
   Listing {
     rows: rows.sorted_by(row => -row.answer.frame.width * row.answer.frame.height),
     unserved: refused.filter(entry => not rows.any(row => row.devices.has(entry.device))),
@@ -97,5 +105,12 @@ test "ladders for real films agree with the model" {
   set_time_limit(120s)
   (chroma, shares_sizes) = (each(Chroma.all), each(false, true))
   requests = List.filled_by(200, seed => cases.request(u64(seed), cases.film, chroma, shares_sizes))
+  expect model.rarest_count(requests.flat_map(compare)) > 10
+}
+
+test "shared ladders for many coarse devices agree with the model" {
+  set_time_limit(120s)
+  chroma = each(Chroma.all)
+  requests = List.filled_by(2000, seed => cases.crowded(u64(seed), chroma, shares_sizes: true))
   expect model.rarest_count(requests.flat_map(compare)) > 10
 }
