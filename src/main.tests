@@ -408,6 +408,66 @@ test "--share keeps a device's only size" with scenarios {
   })
 }
 
+test "a size that's reached from both kinds of pixel has one row" with scenarios {
+  expected = """
+    Source: 704x576 with 12:11 pixels, displayed as 4:3
+
+    target  size     pixel  compromise                           distortion  devices    filter
+    144p    160x128  16:15  pixels narrower than 12:11 (2.223%)  none        box,phone  scale=160:128,setsar=16/15
+
+    """
+  with_tool(() => {
+    options = "-d box:mod=32,pixels=any -d phone:mod=32x16,pixels=any,max=176x144"
+    expect run_command("704x576 --pixel 12:11 -t 144p --slack 10 --filters {options}")
+      == CommandResult { stdout: expected }
+  })
+}
+
+test "devices that take different pixels get one row for the same size" with scenarios {
+  expected = """
+    Source: 720x480 with 32:27 pixels, displayed as 16:9
+
+    target   size     pixel  compromise                           distortion  devices
+    544x576  512x320  10:9   pixels narrower than 32:27 (6.250%)  none        a,b
+
+    """
+  with_tool(() => {
+    options = "-d a:mod=64,pixels=any -d b:mod=64,pixels=16"
+    expect run_command("720x480 --pixel 32:27 -t 544x576 {options}")
+      == CommandResult { stdout: expected }
+  })
+}
+
+test "a new pixel is described against the source's, even if the device can't take that"
+    with scenarios {
+  expected = """
+    Source: 720x480 with 32:27 pixels, displayed as 16:9
+
+    target   size     pixel  compromise                           distortion  devices
+    544x576  512x320  10:9   pixels narrower than 32:27 (6.250%)  none        b
+
+    """
+  with_tool(() => {
+    expect run_command("720x480 --pixel 32:27 -t 544x576 -d b:mod=64,pixels=16")
+      == CommandResult { stdout: expected }
+  })
+}
+
+test "targets that reach one size from different kinds of pixel share its row" with scenarios {
+  expected = """
+    Source: 2880x2160 with 2:1 pixels, displayed as 8:3
+
+    target       size       pixel  compromise                          distortion  devices  filter
+    2160p,1080p  1920x1080  3:2    pixels narrower than 2:1 (25.000%)  none        disc     scale=1920:1080,setsar=3/2
+
+    """
+  with_tool(() => {
+    options = "-d disc:mod=1920x1080,max=1920x1080,pixels=any"
+    expect run_command("2880x2160 --pixel 2:1 -t 2160p -t 1080p --filters {options}")
+      == CommandResult { stdout: expected }
+  })
+}
+
 test "--help gives --chroma, --filters and --cut-from" with scenarios {
   with_tool(() => {
     help = run_command("--help").stdout
