@@ -50,6 +50,14 @@ pub type Fit {
   // A cut is all on the side to cut from, unless one more step there is protected.
   claim if @source.cut_from is some(side) { cuts_most_from(side, @kept, @source) }
 
+// Sizes with the same frame, pixel shape, crop and bars are one size. So `==` finds every repeat,
+// and a size reads the same however it was found.
+pub proof fn same_video_is_same_size(a: Fit, b: Fit) {
+  require a.source == b.source
+
+  claim (a == b) == ((a.frame, a.pixel, a.kept, a.picture) == (b.frame, b.pixel, b.kept, b.picture))
+}
+
 // Square pixels and the source's own aren't a compromise.
 pub spec fn is_usual(pixel: PixelShape, source: Source) -> Bool {
   pixel.numerator == pixel.denominator
