@@ -21,6 +21,8 @@
 9. `--cut-from` only places a cut. With or without it, each row has the same size, pixel shape, total
    cut, bars, distortion and devices, and the exit code is the same.
 10. A device that's served at a target without `--share` is served there with it.
+11. No target lists a size twice, and targets with the same outcome share rows. Sizes with the same
+    frame, pixel shape, crop and bars are one size, and always read the same.
 
 ## Other rules
 - With no `--protect`, the whole picture is protected.
@@ -30,7 +32,7 @@
   source and its protected area may have odd sides and offsets, whatever the step.
 - Targets, `max` and the slack all count stored pixels, and the slack is measured from the ideal
   size: the largest of the right shape that fits both the target and the source.
-- So a target above the source gets the source's size. Targets with the same outcome share rows.
+- So a target above the source gets the source's size.
 - A side may round down to a multiple that's beyond the slack, even if the one above would fit, and
   the other side may then shrink by as large a share. With `--share`, that's the multiple that the
   devices have in common.
@@ -52,6 +54,8 @@
   picture does have more lines. Columns don't count, so 656x480 can beat 864x480.
 - A new pixel shape is the nearest fraction that the device takes. It's refused if the picture would
   be more than half a step out.
+- A new pixel shape is described against 1:1 or the source's own, whichever gives the smaller
+  percentage before rounding, even if the device doesn't take that shape. A tie goes to 1:1.
 - A crop or bars are on one pair of sides, so a 1918x1078 film can't be had in a 1920x1080 frame.
 - A pair's total is its true amount, rounded to the nearest step. A tie keeps more picture, unless
   the step is 2 and that would enlarge it. A crop whose true amount would enlarge the picture is

@@ -8,7 +8,7 @@ import ./source { Side, Source }
 pub type Compromise =
   | exact
   | rounding  // the frame is within half a step of the right shape as it is
-  | new_pixel(in_place_of: PixelShape)
+  | new_pixel
   | crop
   | padding
 
@@ -32,8 +32,7 @@ pub type Fit {
   claim if @compromise is :rounding { skew(@source.frame, @source.pixel, @frame, @pixel) != 0 }
   claim (@compromise is :crop) == (@kept.size != @source.frame)
   claim (@compromise is :padding) == (@picture.size != @frame)
-  claim (@compromise is :new_pixel(_)) == not is_usual(@pixel, @source)
-  claim if @compromise is :new_pixel(usual) { is_starting_pixel(usual, @source) }
+  claim (@compromise is :new_pixel) == not is_usual(@pixel, @source)
   // A crop or bars are on just one pair of sides, which is all that the table shows.
   claim spans(@kept, @source.frame) and spans(@picture, @frame)
   // No picture is enlarged.
@@ -62,11 +61,6 @@ pub proof fn same_video_is_same_size(a: Fit, b: Fit) {
 pub spec fn is_usual(pixel: PixelShape, source: Source) -> Bool {
   pixel.numerator == pixel.denominator
     or pixel.numerator * source.pixel.denominator == source.pixel.numerator * pixel.denominator
-}
-
-// The table names the pixel that a new one replaces, so here the terms count too.
-pub spec fn is_starting_pixel(pixel: PixelShape, source: Source) -> Bool {
-  pixel == Ratio(1, 1) or pixel == source.pixel
 }
 
 pub spec fn spans(area: Area, frame: Frame) -> Bool {
@@ -187,9 +181,7 @@ spec fn differs_only_in_place(a: Fit, b: Fit, side: Side) -> Bool {
 
 // Scales the whole source to fill the frame, and restores its shape by changing the pixel's, to
 // terms of at most `limit`. Returns none if that would enlarge it, or no such pixel is near enough.
-pub fn Fit.reshaped(source: Source, frame: Frame, from: PixelShape, limit: Pixels) -> Fit? {
-  proved require is_starting_pixel(from, source)
-
+pub fn Fit.reshaped(source: Source, frame: Frame, limit: Pixels) -> Fit? {
   if not frame.fits_in(source.frame) { return none }
 
   shape = source.displayed_shape()
@@ -198,7 +190,7 @@ pub fn Fit.reshaped(source: Source, frame: Frame, from: PixelShape, limit: Pixel
   if not is_near_enough(source, frame, pixel) { return none }
 
   is_new = not pixel.has_value_of(geometry.square) and not pixel.has_value_of(source.pixel)
-  compromise: Compromise = if is_new { :new_pixel(from) } else { unaltered(source, frame, pixel) }
+  compromise: Compromise = if is_new { :new_pixel } else { unaltered(source, frame, pixel) }
   kept = Area { size: source.frame }
   Fit { source, frame, pixel, kept, picture: Area { size: frame }, compromise }
 }

@@ -52,11 +52,11 @@ test "a crop doesn't enlarge what's left" {
   expect Fit.cropped(dvd, Frame(720, 456), geometry.square) is none
 }
 
-fn reshaped(frame: Frame, limit: Pixels) -> Fit? { Fit.reshaped(hd, frame, geometry.square, limit) }
+fn reshaped(frame: Frame, limit: Pixels) -> Fit? { Fit.reshaped(hd, frame, limit) }
 
 test "a new pixel shape is as near as the limit allows, and isn't called exact" {
   expect reshaped(Frame(1904, 1072), 65_535)?.pixel == Ratio(1072, 1071)
-  expect reshaped(Frame(1904, 1072), 65_535)?.compromise == :new_pixel(geometry.square)
+  expect reshaped(Frame(1904, 1072), 65_535)?.compromise == :new_pixel
   expect reshaped(Frame(1904, 1072), 1000)?.pixel == Ratio(1000, 999)
 }
 
@@ -72,9 +72,9 @@ test "a new pixel shape doesn't excuse enlarging" {
 
 test "the source's pixel in lower terms isn't a new shape" {
   source = Source(Frame(61, 2), Ratio(22, 2))
-  fit = Fit.reshaped(source, source.frame, geometry.square, 22)
+  fit = Fit.reshaped(source, source.frame, 22)
   expect fit?.pixel == Ratio(11, 1) and fit?.compromise == :exact
-  expect Fit.reshaped(source, Frame(30, 1), source.pixel, 22)?.compromise == :rounding
+  expect Fit.reshaped(source, Frame(30, 1), 22)?.compromise == :rounding
 }
 
 fn film(width: Pixels, height: Pixels, chroma: Chroma) -> Source {
@@ -150,7 +150,7 @@ test "rounding and new pixel shapes may be half a step out, across or down" {
   source = Source { ..hd, chroma: each(Chroma.all) }
   is_near = source.chroma is :yuv420
   expect (Fit.scaled(source, frame, geometry.square) is not none) == is_near
-  expect (Fit.reshaped(source, frame, geometry.square, 255) is not none) == is_near
+  expect (Fit.reshaped(source, frame, 255) is not none) == is_near
 
   upright = film(1080, 1920, source.chroma)
   expect (Fit.scaled(upright, frame.transposed(), geometry.square) is none)

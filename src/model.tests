@@ -216,9 +216,7 @@ fn Model.reshape(self, frame: Frame) -> Answer? {
   if not @is_near(frame, true_width, true_height) { return none }
 
   pixel = Ratio(best.0, best.1)
-  if best != (1, 1) and pixel != @case.source.pixel {
-    return @whole(frame, pixel, :new_pixel(@pixel))
-  }
+  if best != (1, 1) and pixel != @case.source.pixel { return @whole(frame, pixel, :new_pixel) }
 
   @whole(frame, pixel, if best_error.0 == 0 { :exact } else { :rounding })
 }
@@ -341,7 +339,7 @@ fn compare(all: [Case]) -> List<Compromise> {
 
 // Counts the kind of compromise that's met least often, to show that the cases reach them all.
 pub fn rarest_count(compromises: [Compromise]) -> Int {
-  var fewest = compromises.count(compromise => compromise is :new_pixel(_))
+  var fewest = compromises.count(compromise => compromise is :new_pixel)
   for kind in [Compromise.exact, :rounding, :crop, :padding] {
     fewest = min(fewest, compromises.count(compromise => compromise == kind))
   }

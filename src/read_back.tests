@@ -37,7 +37,7 @@ fn read_answer(cells: [Str], source: Source) -> Answer {
   compromise: Compromise = match words {
     ["exact"] => :exact
     ["rounding"] => :rounding
-    ["pixels", _, "than", usual, _] => :new_pixel(read_ratio(usual))
+    ["pixels", _, "than", _, _] => :new_pixel
     ["crop", ..] => :crop
     ["pad", ..] => :padding
     else => panic("expected a compromise")
@@ -103,6 +103,12 @@ fn is_shortfall(text: Str, a: i128, b: i128) -> Bool {
   places.size == 3 and (thousandths - 1) * max(a, b) < gap <= thousandths * max(a, b)
 }
 
+// Returns how far the smaller falls short of the larger, as a numerator and a denominator.
+fn gap_between(a: Ratio, b: Ratio) -> (Int, Int) {
+  (one, other) = (a.numerator * b.denominator, b.numerator * a.denominator)
+  ((one - other).abs(), max(one, other))
+}
+
 // Checks the spec's rules, and the percentages, by the row's own numbers.
 fn check_row(cells: [Str], request: Request, shows_filters: Bool) {
   source = request.source
@@ -140,7 +146,13 @@ fn check_row(cells: [Str], request: Request, shows_filters: Bool) {
     :rounding => expect shown != filmed
     :crop => expect is_shortfall(words[5], kept.size.area(), source.frame.area())
     :padding => expect is_shortfall(words[5], picture.size.area(), frame.area())
-    :new_pixel(usual) => {
+    :new_pixel => {
+      usual = read_ratio(words[3])
+      (from_own, from_square) = (gap_between(pixel, source.pixel), gap_between(pixel, Ratio(1, 1)))
+      is_own_nearer = from_own.0 * from_square.1 < from_square.0 * from_own.1
+      expect usual == if is_own_nearer { source.pixel } else { Ratio(1, 1) }
+      expect pixel.numerator.gcd(pixel.denominator) == 1
+
       (now, before) = (pixel.numerator * usual.denominator, usual.numerator * pixel.denominator)
       expect now != before and is_shortfall(words[4], now, before)
       expect words[1] == if now > before { "wider" } else { "narrower" }

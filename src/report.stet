@@ -2,7 +2,7 @@
 import unicode
 import ./filter { Filter }
 import ./fit { Fit, is_usual, skew }
-import ./geometry { Area, Frame }
+import ./geometry { Area, Frame, PixelShape }
 import ./ladder { Offer, Rung }
 import ./ratio { Ratio }
 import ./source { Source }
@@ -122,7 +122,9 @@ spec fn is_true_compromise(cell: Str, fit: Fit) -> Bool {
     and (if is_cropped { gives_margins(cell, "crop", fit.source.frame, fit.kept) })
     and (if has_bars { gives_margins(cell, "pad", fit.frame, fit.picture) })
     and (if has_new_pixel {
-      compares(cell, fit.pixel, Ratio(1, 1)) or compares(cell, fit.pixel, fit.source.pixel)
+      own = fit.source.pixel
+      usual = if is_nearer_than_square(own, fit.pixel) { own } else { Ratio(1, 1) }
+      compares(cell, fit.pixel, usual)
     })
 }
 
@@ -135,6 +137,13 @@ spec fn gives_margins(cell: Str, verb: Str, frame: Frame, area: Area) -> Bool {
   } else {
     area.left == 0 and right == 0 and "{verb} {area.top} top, {bottom} bottom (".is_prefix_of(cell)
   }
+}
+
+// Whether the pixel is a smaller percentage from `own` than from 1:1, before any rounding.
+spec fn is_nearer_than_square(own: Ratio, pixel: Ratio) -> Bool {
+  (a, b) = (pixel.numerator * own.denominator, own.numerator * pixel.denominator)
+  (c, d) = (pixel.numerator, pixel.denominator)
+  (a - b).abs() * max(c, d) < (c - d).abs() * max(a, b)
 }
 
 spec fn compares(cell: Str, pixel: Ratio, usual: Ratio) -> Bool {
@@ -170,13 +179,22 @@ fn compromise(fit: Fit) -> Text {
   match fit.compromise {
     :exact => "exact"
     :rounding => "rounding"
-    :new_pixel(usual) => {
+    :new_pixel => {
+      usual = nearest_usual_pixel(fit.pixel, fit.source.pixel)
       way = if usual.is_below(fit.pixel) { "wider" } else { "narrower" }
       "pixels {way} than {usual} ({percent_apart(usual, fit.pixel)})"
     }
     :crop => "crop {margins(fit.source.frame, fit.kept)}"
     :padding => "pad {margins(fit.frame, fit.picture)}"
   }
+}
+
+// Returns the shape that a new pixel is described against: the source's own if that's nearer, and
+// otherwise 1:1.
+fn nearest_usual_pixel(pixel: PixelShape, own: PixelShape) -> PixelShape {
+  claim result == if is_nearer_than_square(own, pixel) { own } else { Ratio(1, 1) }
+
+  if pixel.mismatch(own).is_below(pixel.mismatch(geometry.square)) { own } else { geometry.square }
 }
 
 // Describes what's left of the frame around the area, which spans its width or its height.

@@ -26,3 +26,19 @@ test "numbers of any size in range make a ladder and a table" (
     expect is_served != text.contains("box doesn't serve {device.name}")
   }
 }
+
+fn describe_reshaped(source: Source, frame: Frame) -> Text {
+  compromise(Fit.reshaped(source, frame, 65_535) else panic("a pixel shape suits the frame"))
+}
+
+test "a new pixel is described against the nearer shape before rounding, and a tie goes to 1:1" {
+  source = Source(Frame(1000, 1000), Ratio(4, 1))
+  expect describe_reshaped(source, Frame(1000, 499)) == "pixels wider than 1:1 (49.900%)"
+  expect describe_reshaped(source, Frame(1000, 500)) == "pixels wider than 1:1 (50.000%)"
+  expect describe_reshaped(source, Frame(1000, 501)) == "pixels narrower than 4:1 (49.900%)"
+
+  // 577:408 is just above the square root of 2, and 816:577 is just below it.
+  scope = Source(Frame(1000, 1000), Ratio(2, 1))
+  expect describe_reshaped(scope, Frame(816, 577)) == "pixels narrower than 2:1 (29.290%)"
+  expect describe_reshaped(scope, Frame(577, 408)) == "pixels wider than 1:1 (29.290%)"
+}

@@ -1,6 +1,6 @@
 // Chooses the best size for one target and one set of demands.
 import ./device { Demands }
-import ./fit { Fit, is_starting_pixel, is_within_half_a_step, skew }
+import ./fit { Fit, is_within_half_a_step, skew }
 import ./geometry { Extent, Frame, Nearness, PixelShape, Pixels }
 import ./ratio { Ratio }
 import ./source { Source }
@@ -44,6 +44,10 @@ fn starting_pixels(source: Source, demands: Demands) -> List<PixelShape> {
   var pixels: List<PixelShape> = [geometry.square]
   if demands.accept_pixel(source.pixel) { pixels.push_unique(source.pixel) }
   pixels
+}
+
+spec fn is_starting_pixel(pixel: PixelShape, source: Source) -> Bool {
+  pixel == Ratio(1, 1) or pixel == source.pixel
 }
 
 pub fn best_fit(source: Source, target: Frame, demands: Demands, policy: Policy) -> Fit {
@@ -226,7 +230,7 @@ spec fn is_allowed(fit: Fit, methods: [Method]) -> Bool {
   match fit.compromise {
     :exact => true
     :rounding => not methods.is_empty()
-    :new_pixel(_) => methods.has(:pixel)
+    :new_pixel => methods.has(:pixel)
     :crop => methods.has(:crop)
     :padding => methods.has(:pad)
   }
@@ -318,7 +322,7 @@ fn Search.place_in(self, frame: Frame) -> Fit? {
 
 fn Search.place_by(self, method: Method, frame: Frame) -> Fit? {
   match method {
-    :pixel => Fit.reshaped(@source, frame, @pixel, @demands.max_pixel_term)
+    :pixel => Fit.reshaped(@source, frame, @demands.max_pixel_term)
     :crop => Fit.cropped(@source, frame, @pixel)
     :pad => Fit.padded(@source, frame, @pixel)
   }
