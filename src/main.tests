@@ -468,6 +468,22 @@ test "targets that reach one size from different kinds of pixel share its row" w
   })
 }
 
+test "targets share rows if only the order of their sizes differs" with scenarios {
+  expected = """
+    Source: 1920x1080 with 1:1 pixels, displayed as 16:9
+
+    target           size     pixel  compromise                         distortion  devices
+    854x384,854x432  704x384  32:33  pixels narrower than 1:1 (3.031%)  none        a,c
+    854x384,854x432  704x384  1:1    pad 10 left, 11 right (2.983%)     0.049%      a,b,c
+
+    """
+  with_tool(() => {
+    options = "-d a:mod=64x32,pixels=any,max=720x480 -d b:mod=64 -d c:mod=64,pixels=any"
+    expect run_command("1920x1080 -t 854x384 -t 854x432 {options}")
+      == CommandResult { stdout: expected }
+  })
+}
+
 test "--help gives --chroma, --filters and --cut-from" with scenarios {
   with_tool(() => {
     help = run_command("--help").stdout
