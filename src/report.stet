@@ -73,6 +73,10 @@ fn grouped(rungs: [Rung]) -> List<Group> {
     }
   }
 
+  claim every later, group in result {
+    every earlier in 0..later { not is_same_outcome(result[earlier].rung, group.rung) }
+  }
+
   var groups = List<Group>()
   for rung in rungs {
     if groups.find_where(group => has_same_outcome(group.rung, rung)) is some(index) {
@@ -87,6 +91,13 @@ fn grouped(rungs: [Rung]) -> List<Group> {
 
 spec fn Group.stands_for(self, rung: Rung) -> Bool {
   @targets.has(rung.target.name) and @rung.offers == rung.offers and @rung.unserved == rung.unserved
+}
+
+// They have the same rows, in any order, and leave the same devices unserved for the same reasons.
+spec fn is_same_outcome(a: Rung, b: Rung) -> Bool {
+  (every offer in a.offers { b.offers.has(offer) })
+    and (every offer in b.offers { a.offers.has(offer) })
+    and a.unserved == b.unserved
 }
 
 fn has_same_outcome(a: Rung, b: Rung) -> Bool { a.offers == b.offers and a.unserved == b.unserved }
