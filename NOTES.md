@@ -69,5 +69,7 @@
   without `--share`, if there is one.
 - `--share` has no cap on what it gives up, since the table shows its cost.
 - A target's sizes are printed largest first. Percentages are rounded up, so none shows as 0.
+- Targets have the same outcome if they have the same sizes, in any order, and the same reasons for
+  their unserved devices. Their rows come in the first one's order.
 - A device's name has something visible, and no colon, comma, `=` or control character. Names have
   to differ by more than extra spaces, invisible characters or how an accent was typed.

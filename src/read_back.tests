@@ -185,6 +185,7 @@ fn is_about(line: Str, rung: Rung) -> Bool { line.cut(' ').0.split(',').has(rung
 pub fn check_output(output: Str, request: Request, rungs: [Rung], shows_filters: Bool) {
   parts = output.split_text("\n\n")
   check_heading(parts[0], request.source)
+  check_no_repeats(output, request.source)
   rows = parts[1].lines()[1..]
   notes = (parts.get(2) else "").lines()
   expect parts.size <= 3 and (rows + notes).all(line => rungs.any(rung => is_about(line, rung)))
@@ -195,12 +196,41 @@ pub fn check_output(output: Str, request: Request, rungs: [Rung], shows_filters:
       expect own_rows is [[_, "none"]]
     } else {
       for cells in own_rows { check_row(cells, request, shows_filters) }
+
+      // Targets that share rows have them in the first one's order.
+      first = rungs.first_where(other => is_about(own_rows[0][0], other)) else panic("it's named")
+      expect first.offers.size == rung.offers.size
+      expect first.offers.all(offer => rung.offers.has(offer))
       expect own_rows.map(cells => read_answer(cells, request.source))
-        == rung.offers.map(offer => Answer.of(offer.fit))
+        == first.offers.map(offer => Answer.of(offer.fit))
     }
 
     own_notes = notes.filter(line => is_about(line, rung)).map(line => "{line.cut(' ').1 else ""}")
     expect own_notes
       == rung.unserved.map(entry => "doesn't serve {entry.device.name}: {entry.refusal.reason}")
   }
+}
+
+// Checks, by the text alone, that no target lists a size twice, and that targets which are printed
+// apart differ in a size or in a line about an unserved device.
+fn check_no_repeats(output: Str, source: Source) {
+  parts = output.split_text("\n\n")
+  var sizes = Map<Text, List<Text>>()
+  for cells in parts[1].lines()[1..].map(cells_of) {
+    size = if cells[1] == "none" { "none" } else { video(read_answer(cells, source)) }
+    edit listed = sizes.get_or_insert(cells[0], [])
+    expect not listed.has(size)
+    listed.push(size)
+  }
+
+  var outcomes = Set<List<Text>>()
+  for label, listed in sizes {
+    notes = (parts.get(2) else "").lines().filter_map(line => line.strip_prefix("{label} "))
+    is_new = outcomes.add(listed.sorted() + [notes.join("\n")])
+    expect is_new
+  }
+}
+
+fn video(answer: Answer) -> Text {
+  "{(answer.frame, answer.pixel, answer.kept, answer.picture)}"
 }

@@ -73,6 +73,7 @@ fn grouped(rungs: [Rung]) -> List<Group> {
     }
   }
 
+  claim every group in result { rungs.has(group.rung) }
   claim every later, group in result {
     every earlier in 0..later { not is_same_outcome(result[earlier].rung, group.rung) }
   }
@@ -90,7 +91,7 @@ fn grouped(rungs: [Rung]) -> List<Group> {
 }
 
 spec fn Group.stands_for(self, rung: Rung) -> Bool {
-  @targets.has(rung.target.name) and @rung.offers == rung.offers and @rung.unserved == rung.unserved
+  @targets.has(rung.target.name) and is_same_outcome(@rung, rung)
 }
 
 // They have the same rows, in any order, and leave the same devices unserved for the same reasons.
@@ -100,7 +101,14 @@ spec fn is_same_outcome(a: Rung, b: Rung) -> Bool {
     and a.unserved == b.unserved
 }
 
-fn has_same_outcome(a: Rung, b: Rung) -> Bool { a.offers == b.offers and a.unserved == b.unserved }
+// Sizes of equal area may come in a different order at each target.
+fn has_same_outcome(a: Rung, b: Rung) -> Bool {
+  claim result == is_same_outcome(a, b)
+
+  a.unserved == b.unserved
+    and a.offers.all(offer => b.offers.has(offer))
+    and b.offers.all(offer => a.offers.has(offer))
+}
 
 fn heading(source: Source) -> Text {
   shape = source.displayed_shape().reduced()

@@ -1,3 +1,5 @@
+import ./cases
+import ./chroma { Chroma }
 import ./device { Demands, Device }
 import ./ladder { Request, Target }
 import ./read_back
@@ -24,6 +26,17 @@ test "numbers of any size in range make a ladder and a table" (
   for device in devices {
     is_served = rungs[0].offers.any(offer => offer.devices.has(device))
     expect is_served != text.contains("box doesn't serve {device.name}")
+  }
+}
+
+test "a table for many coarse devices reads back as its ladder, with nothing printed twice" {
+  set_time_limit(120s)
+  (chroma, shares_sizes) = (each(Chroma.all), each(false, true))
+  for seed in 0..1000 {
+    request = cases.crowded(u64(seed), chroma, shares_sizes)
+    rungs = ladder.build(request)
+    text = render(request.source, rungs, shows_filters: true)
+    read_back.check_output(text, request, rungs, shows_filters: true)
   }
 }
 
