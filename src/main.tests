@@ -484,6 +484,21 @@ test "targets share rows if only the order of their sizes differs" with scenario
   })
 }
 
+test "--share prints no size that nobody needs" with scenarios {
+  expected = """
+    Source: 1920x1080 with 1:1 pixels, displayed as 16:9
+
+    target   size     pixel  compromise                          distortion  devices
+    640x360  640x320  8:9    pixels narrower than 1:1 (11.112%)  none        a,b,c
+
+    """
+  with_tool(() => {
+    options = "-d a:mod=4,pixels=16 -d b:mod=32x16,pixels=255 -d c:mod=64,pixels=any"
+    expect run_command("1920x1080 -t 640x360 --allow pixel --share {options}")
+      == CommandResult { stdout: expected }
+  })
+}
+
 test "--help gives --chroma, --filters and --cut-from" with scenarios {
   with_tool(() => {
     help = run_command("--help").stdout
