@@ -30,6 +30,9 @@ pub fn build(request: Request) -> List<Rung> {
   claim every rung in result { accounts_for_devices(request, rung) }
   claim every rung in result { follows_solver(request, rung) }
   claim every rung in result { is_in_order(rung.offers.map(offer => offer.fit)) }
+  claim every rung in result {
+    if request.shares_sizes { has_no_needless_size(rung) }
+  }
 
   request.targets.map(target => build_rung(request, target))
 }
@@ -90,6 +93,15 @@ pub spec fn is_in_order(fits: [Fit]) -> Bool {
   }
 }
 
+// Every size is some device's only one.
+pub spec fn has_no_needless_size(rung: Rung) -> Bool {
+  every offer in rung.offers {
+    any device in offer.devices {
+      every other in rung.offers { other.fit == offer.fit or not other.devices.has(device) }
+    }
+  }
+}
+
 fn plays(device: Device, fit: Fit) -> Bool { device.demands.accept(fit.frame, fit.pixel) }
 
 // A size, and the demands that it was chosen for.
@@ -134,6 +146,7 @@ fn build_rung(request: Request, target: Target) -> Rung {
   claim accounts_for_devices(request, result)
   claim follows_solver(request, result)
   claim is_in_order(result.offers.map(offer => offer.fit))
+  claim if request.shares_sizes { has_no_needless_size(result) }
 
   // Without sharing, there are no sizes but the devices' own. With it, those still decide who must
   // be served.
