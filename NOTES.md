@@ -20,7 +20,8 @@
    Its crop ends with `:exact=1` just if the width or the height that it keeps isn't whole steps.
 9. `--cut-from` only places a cut. With or without it, each row has the same size, pixel shape, total
    cut, bars, distortion and devices, and the exit code is the same.
-10. A device that's served at a target without `--share` is served there with it.
+10. A device that's served at a target without `--share` is served there with it, and every shared
+    row is some device's only size at that target.
 11. No target lists a size twice, and targets with the same outcome share rows. Sizes with the same
     frame, pixel shape, crop and bars are one size, and always read the same.
 
@@ -66,7 +67,10 @@
 - `--share` takes the devices in order, and puts each with the first group that still has a size. So
   it may not find the fewest sizes. A device with no size of its own joins no group.
 - A device that can play none of a target's shared sizes keeps the first row that lists it there
-  without `--share`, if there is one.
+  without `--share`, if there is one. Then the target's rows are taken from last to first, and each
+  is dropped if its devices are all listed in other rows that remain.
+- Sizes of equal area come in the order of the devices or groups that they were chosen for, with
+  shared rows before kept ones.
 - `--share` has no cap on what it gives up, since the table shows its cost.
 - A target's sizes are printed largest first. Percentages are rounded up, so none shows as 0.
 - Targets have the same outcome if they have the same sizes, in any order, and the same reasons for

@@ -31,7 +31,7 @@ pub fn build(request: Request) -> List<Rung> {
   claim every rung in result { follows_solver(request, rung) }
   claim every rung in result { is_in_order(rung.offers.map(offer => offer.fit)) }
   claim every rung in result {
-    if request.shares_sizes { has_no_needless_size(rung) }
+    if request.shares_sizes { has_no_needless_size(rung.offers) }
   }
 
   request.targets.map(target => build_rung(request, target))
@@ -94,10 +94,10 @@ pub spec fn is_in_order(fits: [Fit]) -> Bool {
 }
 
 // Every size is some device's only one.
-pub spec fn has_no_needless_size(rung: Rung) -> Bool {
-  every offer in rung.offers {
+pub spec fn has_no_needless_size(offers: [Offer]) -> Bool {
+  every offer in offers {
     any device in offer.devices {
-      every other in rung.offers { other.fit == offer.fit or not other.devices.has(device) }
+      every other in offers { other.fit == offer.fit or not other.devices.has(device) }
     }
   }
 }
@@ -146,7 +146,7 @@ fn build_rung(request: Request, target: Target) -> Rung {
   claim accounts_for_devices(request, result)
   claim follows_solver(request, result)
   claim is_in_order(result.offers.map(offer => offer.fit))
-  claim if request.shares_sizes { has_no_needless_size(result) }
+  claim if request.shares_sizes { has_no_needless_size(result.offers) }
 
   // Without sharing, there are no sizes but the devices' own. With it, those still decide who must
   // be served.
@@ -218,25 +218,53 @@ fn build_rung(request: Request, target: Target) -> Rung {
   }
 
   unserved.retain(entry => not fits.any(fit => plays(entry.device, fit)))
-  offers = fits.map(fit => Offer { fit, devices: request.devices.filter(each => plays(each, fit)) })
   prove every device in request.devices {
     (any fit in fits { plays(device, fit) }) != any entry in unserved { entry.device == device }
   }
 
-  prove every device in request.devices {
-    every i, fit in fits { offers[i].devices.has(device) == plays(device, fit) }
-  }
+  offers = list_devices(fits, request.devices)
 
-  prove every device in request.devices {
-    (any fit in fits { plays(device, fit) }) == any offer in offers { offer.devices.has(device) }
-  }
-
-  // Every size that was chosen is offered. Without this step, the proof takes a long search.
-  prove every fit in fits {
-    any offer in offers { offer.fit == fit }
+  // Without sharing, each device's own size is offered. The proof needs this step to see that.
+  prove every fit in own {
+    if not request.shares_sizes {
+      fits.has(fit) and any offer in offers { offer.fit == fit }
+    }
   }
 
   Rung { target, offers, unserved }
+}
+
+fn list_devices(fits: [Fit], devices: [Device]) -> List<Offer> {
+  claim result.map(offer => offer.fit) == fits
+  claim every fit in fits {
+    any offer in result { offer.fit == fit }
+  }
+
+  claim every offer in result {
+    fits.has(offer.fit) and every device: Device {
+      offer.devices.has(device) == (devices.has(device) and plays(device, offer.fit))
+    }
+  }
+
+  claim every device in devices {
+    (any fit in fits { plays(device, fit) }) == any offer in result { offer.devices.has(device) }
+  }
+
+  claim if (every fit in fits { is_needed(fit, fits, devices) }) { has_no_needless_size(result) }
+
+  offers = fits.map(fit => Offer { fit, devices: devices.filter(device => plays(device, fit)) })
+
+  // A device that needs a size is listed for it, and for no other.
+  prove every offer in offers {
+    every device in devices {
+      if plays_only(device, offer.fit, fits) {
+        offer.devices.has(device)
+          and every other in offers { other.fit == offer.fit or not other.devices.has(device) }
+      }
+    }
+  }
+
+  offers
 }
 
 // Drops repeats. Sizes of the same area stay in the order given.
@@ -264,10 +292,40 @@ fn shared_sizes(of_groups: [Fit], unshared: [Fit], devices: [Device]) -> List<Fi
   claim every fit in result { of_groups.has(fit) or unshared.has(fit) }
   claim serves_as_many(result, unshared, devices)
   claim is_in_order(result)
+  claim every fit in result { is_needed(fit, result, devices) }
 
   left_out = devices.filter(device => not of_groups.any(fit => plays(device, fit)))
   kept = left_out.filter_map(device => first_played(device, unshared))
-  largest_first(of_groups + kept)
+  without_needless(largest_first(of_groups + kept), devices)
+}
+
+// Goes from last to first, and drops each size whose devices all play others that remain.
+fn without_needless(sizes: [Fit], devices: [Device]) -> List<Fit> {
+  claim every fit in result { sizes.has(fit) and is_needed(fit, result, devices) }
+  claim serves_as_many(result, sizes, devices)
+  claim if is_in_order(sizes) { is_in_order(result) }
+
+  var fits = copy sizes
+  for at in reverse 0..sizes.size {
+    invariant at <= fits.size
+    invariant every fit in fits { sizes.has(fit) }
+    invariant every i in at..fits.size { is_needed(fits[i], fits, devices) }
+    invariant serves_as_many(fits, sizes, devices)
+    invariant if is_in_order(sizes) { is_in_order(fits) }
+
+    if not is_needed(fits[at], fits, devices) { _ = fits.remove(at) }
+  }
+
+  fits
+}
+
+fn is_needed(fit: Fit, fits: [Fit], devices: [Device]) -> Bool {
+  devices.any(device => plays_only(device, fit, fits))
+}
+
+// Whether the device plays this size, and no other of the `fits`.
+fn plays_only(device: Device, fit: Fit, fits: [Fit]) -> Bool {
+  plays(device, fit) and fits.all(other => not plays(device, other) or other == fit)
 }
 
 fn first_played(device: Device, fits: [Fit]) -> Fit? { fits.first_where(fit => plays(device, fit)) }

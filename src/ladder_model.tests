@@ -76,8 +76,15 @@ fn expected_listing(request: Request, target: Target) -> Listing {
     }
   }
 
+  rows.sort_by(row => -row.answer.frame.width * row.answer.frame.height)
+  for row in rows.reversed() {
+    others = rows.filter(other => other != row)
+    is_covered = row.devices.all(device => others.any(other => other.devices.has(device)))
+    if request.shares_sizes and is_covered { rows = others }
+  }
+
   Listing {
-    rows: rows.sorted_by(row => -row.answer.frame.width * row.answer.frame.height),
+    rows,
     unserved: refused.filter(entry => not rows.any(row => row.devices.has(entry.device))),
   }
 }
