@@ -96,18 +96,23 @@ spec fn Group.stands_for(self, rung: Rung) -> Bool {
 
 // They have the same rows, in any order, and leave the same devices unserved for the same reasons.
 spec fn is_same_outcome(a: Rung, b: Rung) -> Bool {
-  (every offer in a.offers { b.offers.has(offer) })
+  a.offers.size == b.offers.size
+    and (every offer in a.offers { b.offers.has(offer) })
     and (every offer in b.offers { a.offers.has(offer) })
     and a.unserved == b.unserved
 }
 
-// Sizes of equal area may come in a different order at each target.
 fn has_same_outcome(a: Rung, b: Rung) -> Bool {
   claim result == is_same_outcome(a, b)
 
-  a.unserved == b.unserved
-    and a.offers.all(offer => b.offers.has(offer))
-    and b.offers.all(offer => a.offers.has(offer))
+  has_same_offers(a.offers, b.offers) and a.unserved == b.unserved
+}
+
+// Sizes of equal area may come in a different order at each target. The first two tests are for
+// speed, and settle most pairs.
+fn has_same_offers(a: [Offer], b: [Offer]) -> Bool {
+  if a.size != b.size { return false }
+  a == b or (a.all(offer => b.has(offer)) and b.all(offer => a.has(offer)))
 }
 
 fn heading(source: Source) -> Text {
