@@ -32,3 +32,13 @@ for options in "" --share "--chroma 420 --filters" "--chroma 422 --filters --sha
   grep -q '^200p ' out
   test "$(grep -c "doesn't serve" out)" = 0
 done
+
+# The film is too wide for each of these at most targets, so it's sought in the device's own width.
+narrow=$(for n in $(seq 200); do echo "-d d$n:mod=$((n % 32 + 1)),max=$((400 + n))x4180"; done)
+for options in "" --share; do
+  "$PROGRAM" 7680x4182 $targets $narrow $options > out
+  test "$(grep -c "doesn't serve" out)" = 0
+done
+
+"$PROGRAM" 65535x65535 -t 65535p -d half:max=32767x65535 > out
+grep -q '^65535p  *32767x32767 ' out
