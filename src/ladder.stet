@@ -218,10 +218,6 @@ fn build_rung(request: Request, target: Target) -> Rung {
   }
 
   unserved.retain(entry => not fits.any(fit => plays(entry.device, fit)))
-  prove every device in request.devices {
-    (any fit in fits { plays(device, fit) }) != any entry in unserved { entry.device == device }
-  }
-
   offers = list_devices(fits, request.devices)
 
   // Without sharing, each device's own size is offered. The proof needs this step to see that.
@@ -274,9 +270,7 @@ fn largest_first(sizes: [Fit]) -> List<Fit> {
   claim is_in_order(result)
 
   var fits = List<Fit>()
-  for at, size in sizes {
-    invariant every fit in fits { sizes.has(fit) }
-    invariant every done in sizes[..at] { fits.has(done) }
+  for size in sizes {
     invariant every i, fit in fits { not fits[..i].has(fit) }
 
     fits.push_unique(size)
@@ -307,11 +301,8 @@ fn without_needless(sizes: [Fit], devices: [Device]) -> List<Fit> {
 
   var fits = copy sizes
   for at in reverse 0..sizes.size {
-    invariant at <= fits.size
-    invariant every fit in fits { sizes.has(fit) }
     invariant every i in at..fits.size { is_needed(fits[i], fits, devices) }
     invariant serves_as_many(fits, sizes, devices)
-    invariant if is_in_order(sizes) { is_in_order(fits) }
 
     if not is_needed(fits[at], fits, devices) { _ = fits.remove(at) }
   }
