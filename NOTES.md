@@ -1,10 +1,7 @@
 # Notes
 
 ## Open questions about the spec
-- **What should `--cut-from` do when the whole cut would enter the protected area?** The ticket asks
-  for the whole cut on that side, and for the same size and method, but no crop may cut what's
-  protected. We keep the size, take as much as we can from that side, and take the rest from the
-  opposite one. The row shows the split, and there's no other warning.
+None.
 
 ## Rules that must always hold
 1. Every size meets all the limits of the devices listed for it.
@@ -64,6 +61,8 @@
 - Cuts and bars are centered, with an odd step at the right or the bottom, but a crop on the pair of
   sides that `--cut-from` names is all on that side. Either way, a crop then moves aside by the
   fewest whole steps that clear the protected area. If it can't, cropping doesn't suit that frame.
+- Where `--cut-from` meets the protected area, that side gives all the whole steps that it can spare,
+  even none, and the opposite side gives the rest. There's no warning beyond the row.
 - `--share` takes the devices in order, and puts each with the first group that still has a size. So
   it may not find the fewest sizes. A device with no size of its own joins no group.
 - A device that can play none of a target's shared sizes keeps the first row that lists it there

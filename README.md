@@ -68,9 +68,15 @@ With `--filters`, each size's `filter` has these parts, in this order and joined
 It exits with 0, or with 1 if a target or a device has no size at all, 2 for a mistake on the
 command line and 3 if the output can't be written. A closed pipe ends it quietly, with 141.
 
-A search takes milliseconds, unless `--allow` leaves out `pad` and nothing fits. It then tries every
-frame, for each device and target. With a wide slack, that can take two seconds at 8K, and minutes at
-65535 pixels.
+## Limits
+- Each target is solved alone, so with two kinds of pixel a lower target can get more pixels than a
+  higher one. `720x576 --pixel 64:45 -d tv:mod=16,pixels=any` gets 320x256 at `270p`, and 432x240 at
+  `240p`.
+- A nearer shape outweighs leaving the picture unscaled. `1920x817 --protect 1920x810 -t 1080p
+  -d web:mod=2` is scaled to 1880x800, though cutting one line would give 1920x816.
+- A search takes milliseconds, unless `--allow` leaves out `pad` and nothing fits. It then tries every
+  frame, for each device and target. With a wide slack, that can take seconds at 8K, and minutes at
+  65535 pixels.
 
 ## What's proved
 The proofs start once the command line has been read, and end at the table's cells. They cover every
