@@ -31,7 +31,7 @@ The operand is the source's size in stored pixels. Sizes and terms run from 1 to
 | `--protect 1900x1000+10+80` | The area that no crop may cut, as size+left+top. A size alone is centered. By default it's the whole picture, so nothing is cropped. |
 | `--slack 5` | How many percent below a target a size may be, for a better shape. Rounding down to a multiple can take it lower. |
 | `--allow pixel,crop,pad` | The compromises to use, in order of preference, or `none` for exact sizes only. |
-| `--share` | Gives the devices one size for each target where they can share it. Without it, each gets its own best. |
+| `--share` | Gives the devices one size for each target where they can share it. It leaves out no device and prints no needless size, but may not find the fewest. Without it, each gets its own best. |
 | `--chroma 420` | Keeps every frame side, cut and bar to whole steps: 2 across and 2 down for `420`, 2 and 1 for `422`, and 1 and 1 for `444`, the default. The source and its protected area may still be odd. |
 | `--cut-from bottom` | Takes a crop's whole cut from the `top`, `bottom`, `left` or `right`, if the crop is on that pair of sides. The cut stops at the protected area, and the opposite side gives the rest. It adds no crop, moves no bars and changes no size. |
 | `--filters` | Adds a last column, with each size's filter in the form that encoders take. |
@@ -42,7 +42,7 @@ The operand is the source's size in stored pixels. Sizes and terms run from 1 to
 | `max=1920x1080` | The largest frame. |
 | `pixels=square`, `any`, `255` | The pixel shapes that it shows. A number is the largest term allowed. It's `square` by default. |
 
-If a film is too wide for a device at a target such as `720p`, and the device's `max` is tall enough,
+If a device has no size of its own at a target of any width, such as `720p`, and its `max` is that tall,
 it gets the size for a box of its own width. So `max=1280x720` gets a 2048x858 film at 1246x522.
 
 ## What it prints
@@ -52,7 +52,7 @@ Each size lists every device that can play it, and one of these:
 - `crop`: the source pixels to cut before scaling, and their share of the picture.
 - `pad`: the bars to add after scaling, and their share of the frame.
 - `pixels wider` or `narrower`: the whole picture fills the frame, and the `pixel` column has the
-  shape to signal.
+  shape to signal. It's compared with 1:1 or the source's own, whichever is nearer.
 
 `distortion` is how far the picture is still squashed or stretched after that. Each percentage is a
 share of the larger of the two things compared, so 4:3 pixels show as 25% wider than 1:1.
@@ -101,8 +101,14 @@ rule. Those checks run every time, and are proved to be enough for these:
 - At each target, a device is either listed for a size or counted as unserved, and never both. It's
   unserved only if the search for that device alone finds nothing.
 - A target's sizes come largest first, by area.
-- None of a target's sizes is repeated. It's proved only that two rows differ in something, which may
-  be just how the compromise is described. So one size can still get two rows (see REVIEWS.md).
+- No two of a target's sizes have the same frame, pixel shape, crop and bars. That compares a pixel
+  shape's terms, and it's only tested that they're the lowest.
+- At a target of any width, a device whose `max` is tall enough is served if it would have a size of
+  its own in a box of its `max` width. That it then gets that size is only tested.
+
+**With `--share`:**
+- A device that's served at a target without it is served there with it.
+- Every size is some device's only size at that target.
 
 **The choice of size,** without `--share`. These compare what a device gets with the *nearby* frames
 that it can play. The ideal size is the largest of the film's shape that fits both the target and the
@@ -119,6 +125,10 @@ If the source's pixels are square, or the device doesn't take them, these hold t
 
 **The table's cells:**
 - Each size of each target has a row, a target with no size has `none`, and there are no other rows.
+- Targets share rows just if they have the same sizes, in any order, and leave the same devices
+  unserved for the same reasons.
+- A new pixel shape is described against 1:1 or the source's own, whichever gives the smaller
+  percentage before rounding, and against 1:1 in a tie.
 - A row has its size's own width, height, pixel shape, devices, and pixels of crop or bars. The words
   `exact`, `rounding`, `wider` and `narrower`, and a distortion of `none`, are true of it.
 - With `--filters`, a row has its own size's filter. That filter's parts, applied to the source, give
@@ -132,10 +142,12 @@ If the source's pixels are square, or the device doesn't take them, these hold t
   crop or bars. Also the steps that each `--chroma` stands for, and the reason that's given when
   there's no size. All of it is compared with a slow model that tries every frame, on 10,000 small
   cases and 2,000 in real film formats, up to 8K and `pixels=any`. Each is run with every `--chroma`.
-  The crops among 3,600 of them are run with every `--cut-from` too.
+  The crops among 3,600 of them are run with every `--cut-from` too, and 5,000 of the small ones are
+  run again at a target of any width.
 - How far below its target a size can be, and that a device whose `max` is within the slack is served.
-- Which devices `--share` puts together, and the size that they get. 1,200 ladders are compared with
-  the model's, both with and without it, and with every `--chroma`.
+- Which devices `--share` puts together, the size that they get, and which rows it keeps and drops.
+  1,200 ladders are compared with the model's, both with and without it, and 2,000 more with eight
+  devices that share. Each is run with every `--chroma`.
 - Reading the command line, and printing: the heading, the columns, the percentages, the lines about
   unserved devices and the exit code. 800 random commands have their output read back, and checked
   against the spec's rules by its own numbers, with every `--chroma`. The example above is run too.
