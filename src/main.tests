@@ -560,6 +560,97 @@ test "exits with 1 if a target has no size" with scenarios {
   })
 }
 
+test "--allow none leaves a target with no size if no frame is exact" with scenarios {
+  expected = """
+    Source: 1920x1080 with 1:1 pixels, displayed as 16:9
+
+    target  size      pixel  compromise  distortion  devices
+    1080p   none
+    720p    1280x720  1:1    exact       none        tv
+
+    1080p doesn't serve tv: no size near this target fits with the compromises allowed
+
+    """
+  with_tool(() => {
+    expect run_command("1920x1080 -t 1080p -t 720p -d tv:mod=16 --allow none") == CommandResult {
+      stdout: expected,
+      exit_code: 1,
+      stderr: "ladder: a target or a device has no size at all\n",
+    }
+  })
+}
+
+test "--allow's order chooses between bars, a crop and a new pixel shape" with scenarios {
+  expected = """
+    Source: 1920x1080 with 1:1 pixels, displayed as 16:9
+
+    target  size       pixel  compromise                    distortion  devices  filter
+    1080p   1904x1072  1:1    pad 0 top, 1 bottom (0.094%)  none        tv       scale=1904:1071,pad=1904:1072:0:0,setsar=1/1
+
+    """
+  with_tool(() => {
+    options = "-d tv:mod=16,pixels=any --allow pad,crop,pixel --filters"
+    expect run_command("1920x1080 --protect 1900x1060 -t 1080p {options}")
+      == CommandResult { stdout: expected }
+  })
+}
+
+test "a target above the source shares the rows of one at the source's height" with scenarios {
+  expected = """
+    Source: 720x480 with 32:27 pixels, displayed as 16:9
+
+    target      size     pixel  compromise  distortion  devices
+    1080p,480p  720x480  32:27  exact       none        dvd
+    1080p,480p  704x396  1:1    exact       none        dvd,web
+    360p        640x360  1:1    exact       none        dvd,web
+
+    """
+  with_tool(() => {
+    expect run_command(
+      "720x480 --pixel 32:27 -t 1080p -t 480p -t 360p -d dvd:pixels=any -d web:mod=2"
+    ) == CommandResult { stdout: expected }
+  })
+}
+
+test "65535x720 is a target of any width, and targets with different reasons don't share rows"
+    with scenarios {
+  expected = """
+    Source: 2048x858 with 1:1 pixels, displayed as 1024:429
+
+    target          size  pixel  compromise  distortion  devices
+    720p,65535x720  none
+    65534x720,721p  none
+
+    720p,65535x720 doesn't serve p: no size near this target fits with the compromises allowed
+    65534x720,721p doesn't serve p: its limits allow no size near this target
+
+    """
+  with_tool(() => {
+    options = "-d p:max=1280x720 --allow none"
+    expect run_command("2048x858 -t 720p -t 65535x720 -t 65534x720 -t 721p {options}")
+      == CommandResult {
+        stdout: expected,
+        exit_code: 1,
+        stderr: "ladder: a target or a device has no size at all\n",
+      }
+  })
+}
+
+test "with --share, a device that can't join a group starts another" with scenarios {
+  expected = """
+    Source: 1920x1080 with 1:1 pixels, displayed as 16:9
+
+    target  size       pixel  compromise  distortion  devices
+    1080p   1920x1080  1:1    exact       none        odd,web
+    1080p   1792x1008  1:1    exact       none        tv,web
+
+    """
+  with_tool(() => {
+    options = "-d tv:mod=16 -d odd:mod=1x135 -d web:mod=2 --slack 10 --allow none --share"
+    expect run_command("1920x1080 -t 1080p {options}") == CommandResult { stdout: expected }
+  })
+}
+
 fn is_refused(arguments: Str, message: Str) -> Bool {
   result = run_command(arguments)
   result.exit_code == 2 and result.stdout == "" and result.stderr.contains(message)
@@ -573,6 +664,7 @@ test "exits with 2 for a mistake on the command line" with scenarios {
     expect is_refused("1920x1080 -t 720p -d tv:mod=0", `--device "tv:mod=0": mod is a number`)
     expect is_refused("1920x1080 -t 720p -d tv --slack 101", "--slack")
     expect is_refused("1920x1080 -t 720p -d tv --pixel 1:1 --pixel 4:3", "given twice")
+    expect is_refused("1920x1080 --protect 1900x1000+21+0 -t 720p -d tv", "protect")
     expect is_refused("1920x1080 -t 720p -d tv --chroma 411", `--chroma "411": expected 420`)
     expect is_refused("1920x1080 -t 720p -d tv --cut-from middle", "cut-from")
     expect is_refused("1920x1080 -t 720p -d tv --cut-from top --cut-from left", "given twice")
