@@ -1,9 +1,19 @@
 // What a device demands of the video that it plays.
 import ./chroma { Chroma }
+import ./fit { Fit }
 import ./geometry { Frame, PixelShape, Pixels }
 import ./ratio
 
 pub data Device { name: Text, demands: Demands }
+
+pub fn Device.plays(self, fit: Fit) -> Bool { @demands.accept(fit.frame, fit.pixel) }
+
+pub fn Device.plays_any(self, fits: [Fit]) -> Bool {
+  // Other claims call this too, so a slip here would otherwise change them along with the code.
+  claim result == any fit in fits { @plays(fit) }
+
+  fits.any(fit => @plays(fit))
+}
 
 pub data Demands {
   width_step: Pixels = 1,  // the width has to be a multiple of this

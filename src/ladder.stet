@@ -102,8 +102,6 @@ pub spec fn has_no_needless_size(offers: [Offer]) -> Bool {
   }
 }
 
-fn plays(device: Device, fit: Fit) -> Bool { device.demands.accept(fit.frame, fit.pixel) }
-
 // A size, and the demands that it was chosen for.
 type Choice { demands: Demands, fit: Fit }
   claim meets_limits(@fit, @demands)
@@ -180,7 +178,7 @@ fn build_rung(request: Request, target: Target) -> Rung {
     }
 
     invariant every done in request.devices[..at] {
-      (any fit in own { plays(done, fit) }) or any entry in unserved { entry.device == done }
+      done.plays_any(own) or any entry in unserved { entry.device == done }
     }
 
     choice = choose(request, target, device.demands) catch e {
@@ -208,16 +206,14 @@ fn build_rung(request: Request, target: Target) -> Rung {
 
   // Every device plays one of the sizes, or else was refused.
   prove every device in request.devices {
-    if (any fit in own { plays(device, fit) }) {
-      any fit in fits { plays(device, fit) }
-    }
+    if device.plays_any(own) { device.plays_any(fits) }
   }
 
   prove every device in request.devices {
-    (any fit in fits { plays(device, fit) }) or any entry in unserved { entry.device == device }
+    device.plays_any(fits) or any entry in unserved { entry.device == device }
   }
 
-  unserved.retain(entry => not fits.any(fit => plays(entry.device, fit)))
+  unserved.retain(entry => not entry.device.plays_any(fits))
   offers = list_devices(fits, request.devices)
 
   // Without sharing, each device's own size is offered. The proof needs this step to see that.
@@ -238,17 +234,17 @@ fn list_devices(fits: [Fit], devices: [Device]) -> List<Offer> {
 
   claim every offer in result {
     fits.has(offer.fit) and every device: Device {
-      offer.devices.has(device) == (devices.has(device) and plays(device, offer.fit))
+      offer.devices.has(device) == (devices.has(device) and device.plays(offer.fit))
     }
   }
 
   claim every device in devices {
-    (any fit in fits { plays(device, fit) }) == any offer in result { offer.devices.has(device) }
+    device.plays_any(fits) == any offer in result { offer.devices.has(device) }
   }
 
   claim if (every fit in fits { is_needed(fit, fits, devices) }) { has_no_needless_size(result) }
 
-  offers = fits.map(fit => Offer { fit, devices: devices.filter(device => plays(device, fit)) })
+  offers = fits.map(fit => Offer { fit, devices: devices.filter(device => device.plays(fit)) })
 
   // A device that needs a size is listed for it, and for no other.
   prove every offer in offers {
@@ -288,7 +284,7 @@ fn shared_sizes(of_groups: [Fit], unshared: [Fit], devices: [Device]) -> List<Fi
   claim is_in_order(result)
   claim every fit in result { is_needed(fit, result, devices) }
 
-  left_out = devices.filter(device => not of_groups.any(fit => plays(device, fit)))
+  left_out = devices.filter(device => not device.plays_any(of_groups))
   kept = left_out.filter_map(device => first_played(device, unshared))
   without_needless(largest_first(of_groups + kept), devices)
 }
@@ -316,17 +312,15 @@ fn is_needed(fit: Fit, fits: [Fit], devices: [Device]) -> Bool {
 
 // Whether the device plays this size, and no other of the `fits`.
 fn plays_only(device: Device, fit: Fit, fits: [Fit]) -> Bool {
-  plays(device, fit) and fits.all(other => not plays(device, other) or other == fit)
+  device.plays(fit) and fits.all(other => not device.plays(other) or other == fit)
 }
 
-fn first_played(device: Device, fits: [Fit]) -> Fit? { fits.first_where(fit => plays(device, fit)) }
+fn first_played(device: Device, fits: [Fit]) -> Fit? { fits.first_where(fit => device.plays(fit)) }
 
 // Whether each device that plays one of the `others` also plays one of the `fits`.
 spec fn serves_as_many(fits: [Fit], others: [Fit], devices: [Device]) -> Bool {
   every device in devices {
-    if (any fit in others { plays(device, fit) }) {
-      any fit in fits { plays(device, fit) }
-    }
+    if device.plays_any(others) { device.plays_any(fits) }
   }
 }
 
