@@ -1,4 +1,6 @@
 // Builds the ladder: for each target, its sizes and the devices that they serve.
+part sharing
+
 import ./device { Demands, Device }
 import ./fit { Fit }
 import ./geometry { Frame }
@@ -102,27 +104,9 @@ pub spec fn has_no_needless_size(offers: [Offer]) -> Bool {
   }
 }
 
-// A size, and the demands that it was chosen for.
-type Choice { demands: Demands, fit: Fit }
+// The size that a device gets alone, and that device's demands.
+type OwnSize { demands: Demands, fit: Fit }
   claim meets_limits(@fit, @demands)
-
-// Whether the choice's demands include these, so that any size chosen for it will meet them.
-spec fn Choice.includes(self, demands: Demands) -> Bool {
-  opaque
-
-  claim if result { meets_limits(@fit, demands) }
-
-  every fit: Fit {
-    if meets_limits(fit, @demands) { meets_limits(fit, demands) }
-  }
-}
-
-spec fn are_choices_for(choices: [Choice], request: Request, target: Target) -> Bool {
-  every choice in choices {
-    is_size_for(choice.fit, request.source, target.frame, request.policy)
-      and any device in request.devices { choice.includes(device.demands) }
-  }
-}
 
 // Whether it's the size that one of the devices would get alone.
 spec fn is_own_size(request: Request, target: Target, fit: Fit) -> Bool {
@@ -137,7 +121,8 @@ spec fn is_playable_size(request: Request, target: Target, fit: Fit) -> Bool {
     and any device in request.devices { meets_limits(fit, device.demands) }
 }
 
-// Each device has a size chosen for it, and is also listed for the other sizes that it can play.
+// A device is listed for every size that it can play, whichever device that size was chosen for. So
+// one that the solver refuses may still be served.
 fn build_rung(request: Request, target: Target) -> Rung {
   claim result.target == target
   claim every offer in result.offers { is_true_offer(request, target, offer) }
@@ -160,70 +145,102 @@ fn build_rung(request: Request, target: Target) -> Rung {
     }
   }
 
-  var own = List<Fit>(), groups = List<Choice>(), unserved = List<Unserved>()
+  (own, refused) = own_sizes(request, target)
+  fits = offered_sizes(request, target, own)
+  Rung {
+    target,
+    offers: list_devices(fits, request.devices),
+    unserved: still_unserved(refused, fits),
+  }
+}
+
+// Asks the solver about each device alone. Returns the sizes that it finds, and the devices that it
+// refuses.
+fn own_sizes(request: Request, target: Target) -> (List<OwnSize>, List<Unserved>) {
+  claim every size in result.0 {
+    is_own_size(request, target, size.fit) and is_playable_size(request, target, size.fit)
+  }
+
+  claim every device in request.devices {
+    if solver.best_fit(request.source, target.frame, device.demands, request.policy) returns best {
+      any size in result.0 { size.fit == best }
+    }
+  }
+
+  claim every fit: Fit {
+    if is_own_size(request, target, fit) {
+      any size in result.0 { size.fit == fit }
+    }
+  }
+
+  claim every entry in result.1 {
+    request.devices.has(entry.device) and is_refused(request, target, entry)
+  }
+
+  claim every device in request.devices {
+    (any size in result.0 { device.plays(size.fit) })
+      or any entry in result.1 { entry.device == device }
+  }
+
+  var own = List<OwnSize>(), refused = List<Unserved>()
   for at, device in request.devices {
-    invariant are_choices_for(groups, request, target)
-    invariant every fit in own {
-      is_own_size(request, target, fit) and is_playable_size(request, target, fit)
+    invariant every size in own {
+      is_own_size(request, target, size.fit) and is_playable_size(request, target, size.fit)
     }
 
-    invariant every entry in unserved {
+    invariant every entry in refused {
       request.devices.has(entry.device) and is_refused(request, target, entry)
     }
 
     invariant every done in request.devices[..at] {
       if solver.best_fit(request.source, target.frame, done.demands, request.policy) returns best {
-        own.has(best)
+        any size in own { size.fit == best }
       }
     }
 
     invariant every done in request.devices[..at] {
-      done.plays_any(own) or any entry in unserved { entry.device == done }
+      (any size in own { done.plays(size.fit) }) or any entry in refused { entry.device == done }
     }
 
-    choice = choose(request, target, device.demands) catch e {
-      unserved.push(Unserved { device, refusal: e })
+    fit = solver.best_fit(request.source, target.frame, device.demands, request.policy) catch e {
+      refused.push(Unserved { device, refusal: e })
       continue
     }
 
-    own.push(choice.fit)
-    if request.shares_sizes and not join(edit groups, request, target, device.demands) {
-      groups.push(choice)
+    own.push(OwnSize { demands: device.demands, fit })
+  }
+
+  (own, refused)
+}
+
+// Returns the sizes that get a row: the devices' own, or else the ones that they share.
+fn offered_sizes(request: Request, target: Target, own: [OwnSize]) -> List<Fit> {
+  proved require every size in own { is_playable_size(request, target, size.fit) }
+  claim is_in_order(result)
+  claim every fit in result { is_playable_size(request, target, fit) }
+
+  claim every device in request.devices {
+    if (any size in own { device.plays(size.fit) }) { device.plays_any(result) }
+  }
+
+  claim if request.shares_sizes {
+    every fit in result { is_needed(fit, result, request.devices) }
+  } else {
+    (every size in own { result.has(size.fit) }) and every fit in result {
+      any size in own { size.fit == fit }
     }
   }
 
-  // No device's own size is missing. Without this step, the proof takes a long search.
-  prove every fit: Fit {
-    if is_own_size(request, target, fit) { own.has(fit) }
-  }
+  unshared = largest_first(own.map(size => size.fit))
+  if not request.shares_sizes { return unshared }
 
-  var fits = largest_first(own)
-  if request.shares_sizes {
-    fits = shared_sizes(groups.map(group => group.fit), fits, request.devices)
-  }
+  of_groups = form_groups(request, target, own).map(group => group.fit)
+  shared_sizes(of_groups, unshared, request.devices)
+}
 
-  prove every fit in fits { is_playable_size(request, target, fit) }
-
-  // Every device plays one of the sizes, or else was refused.
-  prove every device in request.devices {
-    if device.plays_any(own) { device.plays_any(fits) }
-  }
-
-  prove every device in request.devices {
-    device.plays_any(fits) or any entry in unserved { entry.device == device }
-  }
-
-  unserved.retain(entry => not entry.device.plays_any(fits))
-  offers = list_devices(fits, request.devices)
-
-  // Without sharing, each device's own size is offered. The proof needs this step to see that.
-  prove every fit in own {
-    if not request.shares_sizes {
-      fits.has(fit) and any offer in offers { offer.fit == fit }
-    }
-  }
-
-  Rung { target, offers, unserved }
+fn still_unserved(take refused: List<Unserved>, fits: [Fit]) -> List<Unserved> {
+  refused.retain(entry => not entry.device.plays_any(fits))
+  refused
 }
 
 fn list_devices(fits: [Fit], devices: [Device]) -> List<Offer> {
@@ -235,6 +252,12 @@ fn list_devices(fits: [Fit], devices: [Device]) -> List<Offer> {
   claim every offer in result {
     fits.has(offer.fit) and every device: Device {
       offer.devices.has(device) == (devices.has(device) and device.plays(offer.fit))
+    }
+  }
+
+  claim every offer in result {
+    if (any device in devices { meets_limits(offer.fit, device.demands) }) {
+      not offer.devices.is_empty()
     }
   }
 
@@ -274,89 +297,6 @@ fn largest_first(sizes: [Fit]) -> List<Fit> {
 
   fits.sort_by(fit => -fit.frame.area())
   fits
-}
-
-// A device with no size of its own is in no group, so it may play none of the groups' sizes. It
-// then keeps the first unshared size that it plays.
-fn shared_sizes(of_groups: [Fit], unshared: [Fit], devices: [Device]) -> List<Fit> {
-  claim every fit in result { of_groups.has(fit) or unshared.has(fit) }
-  claim serves_as_many(result, unshared, devices)
-  claim is_in_order(result)
-  claim every fit in result { is_needed(fit, result, devices) }
-
-  left_out = devices.filter(device => not device.plays_any(of_groups))
-  kept = left_out.filter_map(device => first_played(device, unshared))
-  without_needless(largest_first(of_groups + kept), devices)
-}
-
-// Goes from last to first, and drops each size whose devices all play others that remain.
-fn without_needless(sizes: [Fit], devices: [Device]) -> List<Fit> {
-  claim every fit in result { sizes.has(fit) and is_needed(fit, result, devices) }
-  claim serves_as_many(result, sizes, devices)
-  claim if is_in_order(sizes) { is_in_order(result) }
-
-  var fits = copy sizes
-  for at in reverse 0..sizes.size {
-    invariant every i in at..fits.size { is_needed(fits[i], fits, devices) }
-    invariant serves_as_many(fits, sizes, devices)
-
-    if not is_needed(fits[at], fits, devices) { _ = fits.remove(at) }
-  }
-
-  fits
-}
-
-fn is_needed(fit: Fit, fits: [Fit], devices: [Device]) -> Bool {
-  devices.any(device => plays_only(device, fit, fits))
-}
-
-// Whether the device plays this size, and no other of the `fits`.
-fn plays_only(device: Device, fit: Fit, fits: [Fit]) -> Bool {
-  device.plays(fit) and fits.all(other => not device.plays(other) or other == fit)
-}
-
-fn first_played(device: Device, fits: [Fit]) -> Fit? { fits.first_where(fit => device.plays(fit)) }
-
-// Whether each device that plays one of the `others` also plays one of the `fits`.
-spec fn serves_as_many(fits: [Fit], others: [Fit], devices: [Device]) -> Bool {
-  every device in devices {
-    if device.plays_any(others) { device.plays_any(fits) }
-  }
-}
-
-fn choose(request: Request, target: Target, demands: Demands) -> Choice {
-  Choice { demands, fit: solver.best_fit(request.source, target.frame, demands, request.policy) }
-}
-
-// Adds the demands to the first choice that still has a size with them. Returns false if none does.
-fn join(edit choices: List<Choice>, request: Request, target: Target, demands: Demands) -> Bool {
-  claim if are_choices_for(old choices, request, target) {
-    are_choices_for(choices, request, target)
-  }
-
-  claim if result {
-    any choice in choices { choice.includes(demands) }
-  }
-
-  // No device loses its size when another joins it.
-  claim every earlier: Demands {
-    if (any choice in old choices { choice.includes(earlier) }) {
-      any choice in choices { choice.includes(earlier) }
-    }
-  }
-
-  for at, edit choice in choices {
-    both = choice.demands.combined(demands) else continue
-    choice = choose(request, target, both) catch Refusal(_) { continue }
-    prove choice.includes(demands)
-    prove every earlier: Demands {
-      if (old choices)[at].includes(earlier) { choice.includes(earlier) }
-    }
-
-    return true
-  }
-
-  false
 }
 
 // Returns whether every target has a size, and every device has one at some target.
