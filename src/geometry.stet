@@ -16,6 +16,12 @@ pub fn Frame.new(width: Pixels, height: Pixels) -> Frame { Frame { width, height
 
 pub const largest_frame = Frame(max_pixels, max_pixels)
 
+// A target of any width, such as 720p, is a box as wide as a frame can be. So 65535x720 is the same
+// target.
+pub fn Frame.of_any_width(height: Pixels) -> Frame { Frame(max_pixels, height) }
+
+pub fn Frame.has_any_width(self) -> Bool { @width == max_pixels }
+
 pub fn Frame.area(self) -> Int { @width * @height }
 
 pub fn Frame.fits_in(self, other: Frame) -> Bool {

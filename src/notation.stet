@@ -65,7 +65,7 @@ fn parse_offset(text: Str) -> Offset? { Offset.of(try text.parse_digits(10)) }
 // Reads a box, as in "1280x720", or a height with any width, as in "720p".
 pub fn target(text: Str) -> Target {
   frame = if text.strip_suffix("p") is some(lines) {
-    parse_pixels(lines).map(height => Frame(geometry.max_pixels, height))
+    parse_pixels(lines).map(height => Frame.of_any_width(height))
   } else {
     parse_frame(text)
   }

@@ -17,6 +17,13 @@ pub table Refusal | reason: Str {
   no_fit          | "no size near this target fits with the compromises allowed"
 }
 
+// The reason to give when two searches were both refused, in two boxes or two kinds of pixel. The
+// device's limits are blamed only if neither search had a frame to try.
+table overall_refusal(first: Refusal, second: Refusal) -> Refusal {
+  :no_frame | :no_frame => :no_frame
+  _         | _         => :no_fit
+}
+
 type Candidate {
   fit: Fit,
   lines: Ratio,  // the picture's ideal height, in the pixels that the search started from
@@ -58,15 +65,15 @@ pub fn best_fit(source: Source, target: Frame, demands: Demands, policy: Policy)
   // A narrower box is only a last resort, so what `best_in_box` claims of its choice holds here.
   claim if best_in_box(source, target, demands, policy) returns best { succeeds and result == best }
 
-  best_in_box(source, target, demands, policy) catch refusal {
-    box = narrower_box(target, demands.max_frame) else fail refusal
-    best_in_box(source, box, demands, policy) catch :no_frame { fail refusal }
+  best_in_box(source, target, demands, policy) catch first {
+    box = narrower_box(target, demands.max_frame) else fail first
+    best_in_box(source, box, demands, policy) catch second { fail overall_refusal(first, second) }
   }
 }
 
 // A target of any width can be narrowed to the width of a device that's tall enough for it.
 fn narrower_box(target: Frame, max_frame: Frame) -> Frame? {
-  if target.width != geometry.max_pixels or max_frame.height < target.height { return none }
+  if not target.has_any_width() or max_frame.height < target.height { return none }
   if max_frame.width < target.width { Frame(max_frame.width, target.height) } else { none }
 }
 
@@ -81,7 +88,7 @@ pub proof fn any_width_loses_no_device(
   require lines <= demands.max_frame.height
 
   claim if best_fit(source, Frame(demands.max_frame.width, lines), demands, policy) returns _ {
-    not (best_fit(source, Frame(geometry.max_pixels, lines), demands, policy) fails _)
+    not (best_fit(source, Frame.of_any_width(lines), demands, policy) fails _)
   }
 }
 
