@@ -57,7 +57,8 @@ pub proof fn same_video_is_same_size(a: Fit, b: Fit) {
   claim (a == b) == ((a.frame, a.pixel, a.kept, a.picture) == (b.frame, b.pixel, b.kept, b.picture))
 }
 
-// Square pixels and the source's own aren't a compromise.
+// Square pixels and the source's own aren't a compromise. Unlike the solver's `is_starting_pixel`,
+// this compares values, because `Fit.reshaped` may come to the source's shape in lower terms.
 pub spec fn is_usual(pixel: PixelShape, source: Source) -> Bool {
   pixel.numerator == pixel.denominator
     or pixel.numerator * source.pixel.denominator == source.pixel.numerator * pixel.denominator

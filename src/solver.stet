@@ -46,13 +46,28 @@ fn Candidate.falls_short_of(self, other: Candidate, slack: Percent) -> Bool {
     and @fit.frame.height * 100 * other.lines.denominator < other.lines.numerator * (100 - slack)
 }
 
-// Sizes are sought in square pixels, and in the source's own if they're accepted.
-fn starting_pixels(source: Source, demands: Demands) -> List<PixelShape> {
-  var pixels: List<PixelShape> = [geometry.square]
-  if demands.accept_pixel(source.pixel) { pixels.push_unique(source.pixel) }
-  pixels
+// What a search in one kind of pixel comes to.
+type Outcome = found(Candidate) | refused(Refusal)
+
+fn Outcome.fit_or_fail(self) -> Fit {
+  match self {
+    :found(best) => best.fit
+    :refused(refusal) => fail refusal
+  }
 }
 
+// A tie goes to square pixels.
+fn better_outcome(square: Outcome, own: Outcome, slack: Percent) -> Outcome {
+  match (square, own) {
+    (:found(rival), :found(candidate)) => if candidate.beats(rival, slack) { own } else { square }
+    (:found(_), :refused(_)) => square
+    (:refused(_), :found(_)) => own
+    (:refused(first), :refused(second)) => :refused(overall_refusal(first, second))
+  }
+}
+
+// The pixels that a search may start from. Unlike `fit.is_usual`, this compares terms, because a
+// device limits them. If it takes 11:1 but not a source's 22:2, only square pixels are searched.
 spec fn is_starting_pixel(pixel: PixelShape, source: Source) -> Bool {
   pixel == Ratio(1, 1) or pixel == source.pixel
 }
@@ -131,55 +146,52 @@ fn best_in_box(source: Source, target: Frame, demands: Demands, policy: Policy) 
     }
   }
 
-  stepped = demands.in_steps_of(source.chroma) else fail Refusal.no_frame
-  var best: Candidate? = none, refusal = Refusal.no_frame
-  for at, pixel in starting_pixels(source, demands) {
-    invariant if at == 0 { best is none }
-    invariant every frame: Frame {
-      if at == 1 and would_do(frame, geometry.square, source, target, demands, policy.slack) {
-        best is some(found) and is_as_good_as(found.fit, frame) and found.nearness.is_perfect()
-      }
-    }
-
-    invariant every frame: Frame, kind: PixelShape {
-      if at == 2
-          and is_starting_pixel(kind, source)
-          and would_do(frame, kind, source, target, demands, policy.slack) {
-        best is some(found) and is_exact_or_taller(found.fit, frame)
-      }
-    }
-
-    invariant every frame: Frame {
-      if at == 1
-          and source.chroma.divides(frame)
-          and is_close(frame, ideal_size, target, demands, policy.slack)
-          and not frame.shape().has_value_of(true_shape)
-          and in_square.place_in(frame) is not none {
-        best is some(found) and not is_nearer(frame, found.fit.frame, true_shape)
-      }
-    }
-
-    shape = source.stored_shape(pixel)
-    ideal = target.overlap(source.frame).inscribe(shape)
-    window = Window.around(ideal, target, stepped, policy.slack)
-    prove every frame: Frame {
-      if would_do(frame, pixel, source, target, demands, policy.slack) {
-        window.has(frame) and is_exact(frame, pixel, source)
-      }
-    } by {
-      is_near_ideal(frame, target.overlap(source.frame), shape, ideal, policy.slack)
-    }
-
-    if not window.is_empty() { refusal = :no_fit }
-
-    search = Search { source, pixel, demands, methods: policy.methods }
-    fit = search.run(window) else continue
-    candidate = Candidate { fit, lines: ideal.height, nearness: fit.frame.nearness(shape) }
-    if best is some(rival) and not candidate.beats(rival, policy.slack) { continue }
-    best = candidate
+  // Sizes are sought in square pixels, and in the source's own if the device takes them.
+  square = best_in_pixel(geometry.square, source, target, demands, policy)
+  if source.pixel == geometry.square or not demands.accept_pixel(source.pixel) {
+    return square.fit_or_fail()
   }
 
-  best?.fit else fail refusal
+  own = best_in_pixel(source.pixel, source, target, demands, policy)
+  better_outcome(square, own, policy.slack).fit_or_fail()
+}
+
+// Searches the frames near the ideal size in one kind of pixel.
+fn best_in_pixel(
+  pixel: PixelShape,
+  source: Source,
+  target: Frame,
+  demands: Demands,
+  policy: Policy,
+) -> Outcome {
+  proved require is_starting_pixel(pixel, source) and demands.accept_pixel(pixel)
+  claim if result is :found(best) {
+    is_size_for(best.fit, source, target, policy) and meets_limits(best.fit, demands)
+  }
+
+  claim every frame: Frame {
+    if would_do(frame, pixel, source, target, demands, policy.slack) {
+      result is :found(best) and is_as_good_as(best.fit, frame) and best.nearness.is_perfect()
+    }
+  }
+
+  stepped = demands.in_steps_of(source.chroma) else return :refused(:no_frame)
+  shape = source.stored_shape(pixel)
+  ideal = target.overlap(source.frame).inscribe(shape)
+  window = Window.around(ideal, target, stepped, policy.slack)
+  prove every frame: Frame {
+    if would_do(frame, pixel, source, target, demands, policy.slack) {
+      window.has(frame) and is_exact(frame, pixel, source)
+    }
+  } by {
+    is_near_ideal(frame, target.overlap(source.frame), shape, ideal, policy.slack)
+  }
+
+  if window.is_empty() { return :refused(:no_frame) }
+
+  search = Search { source, pixel, demands, methods: policy.methods }
+  fit = search.run(window) else return :refused(:no_fit)
+  :found(Candidate { fit, lines: ideal.height, nearness: fit.frame.nearness(shape) })
 }
 
 pub spec fn meets_limits(fit: Fit, demands: Demands) -> Bool {
