@@ -26,8 +26,8 @@ pub fn small(seed: u64, chroma: Chroma) -> Case {
     source: Source { frame, pixel: pixels[rng.below(6)], protected, chroma },
     target: Frame(1 + rng.below(60), 1 + rng.below(60)),
     demands: Demands {
-      width_step: 1 + rng.below(6),
-      height_step: 1 + rng.below(6),
+      width_mod: 1 + rng.below(6),
+      height_mod: 1 + rng.below(6),
       max_frame: Frame(20 + rng.below(60), 20 + rng.below(60)),
       max_pixel_term: [1, 1, 4, 9, 16][rng.below(5)],
     },
@@ -72,14 +72,14 @@ pub fn film(seed: u64, chroma: Chroma) -> Case {
   frame = pick(edit rng, [full, trimmed])
   protected = protected_area(edit rng, frame, margins: pick(edit rng, [1, 8, 60, 60]))
   box = pick(edit rng, boxes)
-  step = pick(edit rng, [1, 2, 4, 6, 8, 10, 16, 16, 16, 32, 64])
+  mod = pick(edit rng, [1, 2, 4, 6, 8, 10, 16, 16, 16, 32, 64])
   unlimited = geometry.largest_frame
   Case {
     source: Source { frame, pixel, protected, chroma },
     target: pick(edit rng, [box, Frame(unlimited.width, box.height)]),
     demands: Demands {
-      width_step: step,
-      height_step: pick(edit rng, [step, step, 2, 8, 18]),
+      width_mod: mod,
+      height_mod: pick(edit rng, [mod, mod, 2, 8, 18]),
       max_frame: pick(edit rng, [
         unlimited,
         unlimited,
@@ -132,8 +132,8 @@ pub fn crowded(seed: u64, chroma: Chroma, shares_sizes: Bool) -> Request {
 
   devices = List.filled_by(8, index => {
     demands = Demands {
-      width_step: pick(edit rng, [2, 3, 4, 6, 8, 12]),
-      height_step: pick(edit rng, [2, 3, 4, 6, 8, 12]),
+      width_mod: pick(edit rng, [2, 3, 4, 6, 8, 12]),
+      height_mod: pick(edit rng, [2, 3, 4, 6, 8, 12]),
       max_frame: Frame(12 + rng.below(40), 12 + rng.below(40)),
       max_pixel_term: pick(edit rng, [1, 4, 9, 16]),
     }

@@ -16,8 +16,8 @@ pub fn Device.plays_any(self, fits: [Fit]) -> Bool {
 }
 
 pub data Demands {
-  width_step: Pixels = 1,  // the width has to be a multiple of this
-  height_step: Pixels = 1,
+  width_mod: Pixels = 1,  // the width has to be a multiple of this
+  height_mod: Pixels = 1,
   max_frame: Frame = geometry.largest_frame,
   // the largest term in a pixel's shape, so 1 allows only square pixels
   max_pixel_term: Pixels = 1,
@@ -28,8 +28,8 @@ pub fn Demands.accept_pixel(self, pixel: PixelShape) -> Bool {
 }
 
 pub fn Demands.accept(self, frame: Frame, pixel: PixelShape) -> Bool {
-  frame.width % @width_step == 0
-    and frame.height % @height_step == 0
+  frame.width % @width_mod == 0
+    and frame.height % @height_mod == 0
     and frame.fits_in(@max_frame)
     and @accept_pixel(pixel)
 }
@@ -43,8 +43,8 @@ pub fn Demands.combined(self, other: Demands) -> Demands? {
   }
 
   Demands {
-    width_step: try common_multiple(@width_step, other.width_step),
-    height_step: try common_multiple(@height_step, other.height_step),
+    width_mod: try common_multiple(@width_mod, other.width_mod),
+    height_mod: try common_multiple(@height_mod, other.height_mod),
     max_frame: @max_frame.overlap(other.max_frame),
     max_pixel_term: min(@max_pixel_term, other.max_pixel_term),
   }
@@ -57,12 +57,12 @@ pub fn Demands.in_steps_of(self, chroma: Chroma) -> Demands? {
       == (@accept(frame, pixel) and chroma.divides(frame))
   }
 
-  @combined(Demands { ..self, width_step: chroma.across, height_step: chroma.down })
+  @combined(Demands { ..self, width_mod: chroma.across, height_mod: chroma.down })
 }
 
 fn common_multiple(a: Pixels, b: Pixels) -> Pixels? {
   claim every n: Pixels {
-    (result is some(step) and n % step == 0) == (n % a == 0 and n % b == 0)
+    (result is some(multiple) and n % multiple == 0) == (n % a == 0 and n % b == 0)
   }
 
   divisor = a.gcd(b)

@@ -1,7 +1,7 @@
 import ./device { Demands }
 
-const web = Device { name: "web", demands: Demands { width_step: 2, height_step: 2 } }
-const tv = Device { name: "tv", demands: Demands { width_step: 16, height_step: 16 } }
+const web = Device { name: "web", demands: Demands { width_mod: 2, height_mod: 2 } }
+const tv = Device { name: "tv", demands: Demands { width_mod: 16, height_mod: 16 } }
 const phone = Device { name: "phone", demands: Demands { max_frame: Frame(1280, 720) } }
 
 fn hd_request(frames: [Frame], devices: [Device]) -> Request {
@@ -39,12 +39,12 @@ test "devices can share one size, and one that can't reach the target doesn't sh
 }
 
 test "a device that can't share still gets a size" {
-  odd = Device { name: "odd", demands: Demands { height_step: 135 } }
+  odd = Device { name: "odd", demands: Demands { height_mod: 135 } }
   expect shared_rung([tv, odd, web]).summary() == ["1920x1080 odd web", "1792x1008 tv web"]
 }
 
 test "devices whose common multiple is beyond any frame keep their own sizes" {
-  a = Device { name: "a", demands: Demands { width_step: 1920 } }
-  b = Device { name: "b", demands: Demands { width_step: 1904 } }
+  a = Device { name: "a", demands: Demands { width_mod: 1920 } }
+  b = Device { name: "b", demands: Demands { width_mod: 1904 } }
   expect shared_rung([a, b]).summary() == ["1920x1080 a", "1904x1071 b"]
 }

@@ -12,24 +12,24 @@ data Listing { rows: List<Row>, unserved: List<Unserved> }
 
 pub fn can_play(device: Device, answer: Answer) -> Bool {
   Answer { frame, pixel, .. } = answer
-  Demands { width_step, height_step, max_frame, max_pixel_term } = device.demands
-  frame.width % width_step == 0
-    and frame.height % height_step == 0
+  Demands { width_mod, height_mod, max_frame, max_pixel_term } = device.demands
+  frame.width % width_mod == 0
+    and frame.height % height_mod == 0
     and frame.width <= max_frame.width
     and frame.height <= max_frame.height
     and max(pixel.numerator, pixel.denominator) <= max_pixel_term
 }
 
-fn first_common_multiple(steps: [Pixels]) -> Pixels? {
-  var n: Int = steps[0]
-  while steps.any(step => n % step != 0) { n += steps[0] }
+fn first_common_multiple(mods: [Pixels]) -> Pixels? {
+  var n: Int = mods[0]
+  while mods.any(mod => n % mod != 0) { n += mods[0] }
   Pixels.of(n)
 }
 
 fn strictest(group: [Demands]) -> Demands? {
   Demands {
-    width_step: try first_common_multiple(group.map(member => member.width_step)),
-    height_step: try first_common_multiple(group.map(member => member.height_step)),
+    width_mod: try first_common_multiple(group.map(member => member.width_mod)),
+    height_mod: try first_common_multiple(group.map(member => member.height_mod)),
     max_frame: Frame(
       try group.map(member => member.max_frame.width).min(),
       try group.map(member => member.max_frame.height).min(),

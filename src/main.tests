@@ -684,8 +684,8 @@ test "a reader that goes away ends the tool with 141" with scenarios {
 fn device_argument(device: Device) -> Text {
   demands = device.demands
   pixels = if demands.max_pixel_term == 65_535 { "any" } else { "{demands.max_pixel_term}" }
-  steps = "{demands.width_step}x{demands.height_step}"
-  "{device.name}:mod={steps},max={demands.max_frame},pixels={pixels}"
+  mods = "{demands.width_mod}x{demands.height_mod}"
+  "{device.name}:mod={mods},max={demands.max_frame},pixels={pixels}"
 }
 
 fn command_line(request: Request) -> Text {

@@ -66,11 +66,11 @@ fn Model.frames(self) -> List<Frame> {
   wide = (tall.0 * @columns, tall.1 * @rows)
   slack: Pair = (100 - @case.policy.slack, 100)
   var scale = slack
-  across = (wide, with_step(demands.width_step, @step_across()), demands.max_frame.width)
-  down = (tall, with_step(demands.height_step, @step_down()), demands.max_frame.height)
-  for (ideal, step, limit) in [across, down] {
-    var multiple = ideal.0 / ideal.1 / step * step
-    while multiple > limit and not less((limit * ideal.1, ideal.0), slack) { multiple -= step }
+  across = (wide, with_step(demands.width_mod, @step_across()), demands.max_frame.width)
+  down = (tall, with_step(demands.height_mod, @step_down()), demands.max_frame.height)
+  for (ideal, stride, limit) in [across, down] {
+    var multiple = ideal.0 / ideal.1 / stride * stride
+    while multiple > limit and not less((limit * ideal.1, ideal.0), slack) { multiple -= stride }
     if multiple > 0 { scale = least(scale, (multiple * ideal.1, ideal.0)) }
   }
 
@@ -79,11 +79,11 @@ fn Model.frames(self) -> List<Frame> {
   widths.reversed().flat_map(width => heights.map(height => Frame(width, height)))
 }
 
-fn lengths_near(ideal: Pair, scale: Pair, step: Int, limit: Int) -> List<Int> {
+fn lengths_near(ideal: Pair, scale: Pair, stride: Int, limit: Int) -> List<Int> {
   List.filled_by(limit, index => index + 1).filter(length => {
-    length % step == 0
+    length % stride == 0
       and not less((length * ideal.1, ideal.0), scale)
-      and less((length - step, 1), ideal)
+      and less((length - stride, 1), ideal)
   })
 }
 

@@ -151,8 +151,8 @@ fn with_demand(demands: Demands, key: Key, text: Str?) -> Demands? {
   value = try text
   match key {
     :mod => {
-      steps = if parse_pixels(value) is some(n) { Frame(n, n) } else { try parse_frame(value) }
-      Demands { ..demands, width_step: steps.width, height_step: steps.height }
+      mods = if parse_pixels(value) is some(n) { Frame(n, n) } else { try parse_frame(value) }
+      Demands { ..demands, width_mod: mods.width, height_mod: mods.height }
     }
     :max => Demands { ..demands, max_frame: try parse_frame(value) }
     :pixels => Demands { ..demands, max_pixel_term: try parse_pixel_limit(value) }

@@ -35,11 +35,11 @@ test "a protected area is centered or placed, and has to be inside the source" {
 
 test "reads each of a device's demands" {
   expect parse_device("web") == Device { name: "web", demands: Demands {} }
-  expect parse_device("tv:mod=16").demands == Demands { width_step: 16, height_step: 16 }
+  expect parse_device("tv:mod=16").demands == Demands { width_mod: 16, height_mod: 16 }
   expect parse_device("tv:pixels=square").demands.max_pixel_term == 1
   expect parse_device("tv:pixels=any").demands.max_pixel_term == 65_535
   expect parse_device("tv:pixels=255,max=720x576,mod=16x8").demands
-    == Demands { width_step: 16, height_step: 8, max_frame: Frame(720, 576), max_pixel_term: 255 }
+    == Demands { width_mod: 16, height_mod: 8, max_frame: Frame(720, 576), max_pixel_term: 255 }
 }
 
 test "a device that's written wrongly is refused" {

@@ -62,7 +62,7 @@ pub fn Ratio.approximate(self, limit: Positive) -> Ratio {
 //
 // This expands the continued fraction. `low` and `high` are its latest convergents on each side,
 // and their gaps from it are the remainders of Euclid's algorithm. Where a limit cuts a quotient
-// short, the step ends at a semiconvergent.
+// short, the iteration ends at a semiconvergent.
 pub fn Ratio.next_above(self, max_numerator: Positive, max_denominator: Positive) -> Ratio? {
   claim if result is some(next) {
     next.numerator <= max_numerator and next.denominator <= max_denominator and @is_below(next)

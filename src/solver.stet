@@ -195,8 +195,8 @@ fn best_in_pixel(
 }
 
 pub spec fn meets_limits(fit: Fit, demands: Demands) -> Bool {
-  fit.frame.width % demands.width_step == 0
-    and fit.frame.height % demands.height_step == 0
+  fit.frame.width % demands.width_mod == 0
+    and fit.frame.height % demands.height_mod == 0
     and fit.frame.width <= demands.max_frame.width
     and fit.frame.height <= demands.max_frame.height
     and max(fit.pixel.numerator, fit.pixel.denominator) <= demands.max_pixel_term

@@ -4,7 +4,7 @@ import ./geometry { Area }
 
 const hd = Source(Frame(1920, 1080))
 const dvd = Source(Frame(720, 480), Ratio(32, 27))
-const by_16 = Demands { width_step: 16, height_step: 16 }
+const by_16 = Demands { width_mod: 16, height_mod: 16 }
 const any_pixel = Demands { max_pixel_term: geometry.max_pixels }
 const exact_only = Policy { slack: 5, methods: [] }
 
@@ -30,7 +30,7 @@ test "at any width, a device's limits are blamed only if neither box has a frame
   phone = Demands { max_frame: Frame(1280, 720) }
   expect best_fit(Source(Frame(2048, 858)), Frame(65_535, 720), phone, exact_only) fails :no_fit
 
-  too_coarse = Demands { ..phone, width_step: 1281 }
+  too_coarse = Demands { ..phone, width_mod: 1281 }
   expect best_fit(hd, Frame(65_535, 720), too_coarse, exact_only) fails :no_frame
 }
 
@@ -46,7 +46,7 @@ test "the source's own pixels are used where they keep more lines" {
 
 test "an exact size in the other kind of pixel wins, if its height is within the slack" {
   pal = Source(Frame(720, 576), Ratio(16, 15))
-  demands = Demands { ..any_pixel, width_step: 16, height_step: 30 }
+  demands = Demands { ..any_pixel, width_mod: 16, height_mod: 30 }
   loose = best_fit(pal, pal.frame, demands, Policy { slack: 7, methods: [:pad] })
   expect loose.frame == Frame(720, 540) and loose.compromise == :exact
 
@@ -56,7 +56,7 @@ test "an exact size in the other kind of pixel wins, if its height is within the
 
 test "a worse shape doesn't win for lines that it doesn't have" {
   policy = Policy { slack: 5, methods: [:pixel, :crop, :pad] }
-  by_32 = Demands { ..any_pixel, width_step: 32, height_step: 32 }
+  by_32 = Demands { ..any_pixel, width_mod: 32, height_mod: 32 }
 
   // Square pixels could have 346 lines here, but their best frame is 608x320.
   fit = best_fit(Source(Frame(692, 346), Ratio(10, 11)), Frame(640, 480), by_32, policy)
@@ -92,7 +92,7 @@ test "a crop is used only outside the protected area, and in the order of prefer
 
 test "a frame that only needs rounding isn't refused for the crop that it could have had" {
   // 854 columns call for 480.375 rows. A crop would take one row, which is protected.
-  even = Demands { width_step: 2, height_step: 2 }
+  even = Demands { width_mod: 2, height_mod: 2 }
   fit = best_fit(hd, Frame(854, 480), even, Policy { slack: 0, methods: [:crop] })
   expect fit.frame == Frame(854, 480) and fit.compromise == :rounding
 }
@@ -111,7 +111,7 @@ test "if the nearest frames need pixels that the device can't take, one further 
 }
 
 test "a size is sought as if the device also demanded the chroma's steps" {
-  by_5 = Demands { width_step: 5, height_step: 5 }
+  by_5 = Demands { width_mod: 5, height_mod: 5 }
   (chroma, frame) = each(
     (Chroma.yuv444, Frame(230, 115)),
     (Chroma.yuv422, Frame(230, 115)),
@@ -126,7 +126,7 @@ test "a size is sought as if the device also demanded the chroma's steps" {
 
 test "a device has no size if its mod and the step have no multiple in range" {
   source = Source(Frame(65_535, 2))
-  widest = Demands { width_step: 65_535 }
+  widest = Demands { width_mod: 65_535 }
   expect best_fit(source, source.frame, widest, exact_only).frame == source.frame
   expect best_fit(
     Source { ..source, chroma: :yuv420 },
@@ -151,8 +151,8 @@ test "with padding, any source of any size gets a frame that the device accepts"
   fit = best_fit(source, target, roomy, policy) catch _ {
     // The only excuse is a picture that's smaller than any frame.
     ideal = target.overlap(source.frame).inscribe(source.stored_shape(geometry.square))
-    expect ideal.width.floor() < least_side(roomy.width_step, source.chroma.across)
-      or ideal.height.floor() < least_side(roomy.height_step, source.chroma.down)
+    expect ideal.width.floor() < least_side(roomy.width_mod, source.chroma.across)
+      or ideal.height.floor() < least_side(roomy.height_mod, source.chroma.down)
     return
   }
 

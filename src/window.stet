@@ -7,14 +7,15 @@ import ./ratio { Ratio }
 
 pub type Percent = Int where 0 <= it <= 100
 
-// The lengths that one side may have, which are `first` to `last` times `step`. It may be empty.
-type Span { step: Pixels, first: Pixels, last: Int }
-  where 0 <= last, last * step <= geometry.max_pixels
+// The lengths that one side may have, which are `first` to `last` times `stride`. It may be empty.
+// The stride is a device's `mod` combined with the chroma's step, by `Demands.in_steps_of`.
+type Span { stride: Pixels, first: Pixels, last: Int }
+  where 0 <= last, last * stride <= geometry.max_pixels
 
 // The span runs from `scale` times the ideal length to the first multiple at or above it.
-fn Span.around(ideal: Ratio, scale: Ratio, step: Pixels, limit: Pixels) -> Span {
+fn Span.around(ideal: Ratio, scale: Ratio, stride: Pixels, limit: Pixels) -> Span {
   claim every length: Pixels {
-    if length % step == 0
+    if length % stride == 0
         and length <= limit
         and length * ideal.denominator <= ideal.numerator
         and length * ideal.denominator * scale.denominator >= ideal.numerator * scale.numerator {
@@ -23,19 +24,19 @@ fn Span.around(ideal: Ratio, scale: Ratio, step: Pixels, limit: Pixels) -> Span 
   }
 
   top = i128(ideal.numerator) * scale.numerator
-  bottom = i128(ideal.denominator) * scale.denominator * step
+  bottom = i128(ideal.denominator) * scale.denominator * stride
   Span {
-    step,
+    stride,
     first: Int((top + bottom - 1) / bottom),
-    last: min(ideal.ceil().ceil_div(step), limit / step),
+    last: min(ideal.ceil().ceil_div(stride), limit / stride),
   }
 }
 
 spec fn Span.has(self, length: Int) -> Bool {
-  length % @step == 0 and @first <= length / @step <= @last
+  length % @stride == 0 and @first <= length / @stride <= @last
 }
 
-fn Span.up_to(self, length: Size) -> Span { Span { ..self, last: min(@last, length / @step) } }
+fn Span.up_to(self, length: Size) -> Span { Span { ..self, last: min(@last, length / @stride) } }
 
 pub type Window { widths: Span, heights: Span }
 
@@ -56,8 +57,8 @@ pub fn Window.around(ideal: Extent, target: Frame, demands: Demands, slack: Perc
   proof slack_is_covered(ideal.width, scale, slack)
   proof slack_is_covered(ideal.height, scale, slack)
   Window {
-    widths: Span.around(ideal.width, scale, demands.width_step, limit.width),
-    heights: Span.around(ideal.height, scale, demands.height_step, limit.height),
+    widths: Span.around(ideal.width, scale, demands.width_mod, limit.width),
+    heights: Span.around(ideal.height, scale, demands.height_mod, limit.height),
   }
 }
 
@@ -87,10 +88,10 @@ fn least_scale(ideal: Extent, demands: Demands, slack: Percent) -> Ratio {
   claim allows_slack(result, slack)
 
   var scale = if slack == 100 { Ratio(1, geometry.max_pixels) } else { Ratio(100 - slack, 100) }
-  across = (ideal.width, demands.width_step, demands.max_frame.width)
-  down = (ideal.height, demands.height_step, demands.max_frame.height)
-  for (length, step, limit) in [across, down] {
-    multiple = longest_in_reach(length, limit, slack).round_down(step)
+  across = (ideal.width, demands.width_mod, demands.max_frame.width)
+  down = (ideal.height, demands.height_mod, demands.max_frame.height)
+  for (length, stride, limit) in [across, down] {
+    multiple = longest_in_reach(length, limit, slack).round_down(stride)
     if multiple == 0 { continue }
     needed = Ratio(multiple * length.denominator, length.numerator)
     proof smaller_scale_allows_slack(needed, scale, slack)
@@ -144,8 +145,8 @@ pub fn Window.exact(self, shape: Ratio) -> Frame? {
     }
   }
 
-  proof steps_keep_order(self, shape)
-  @largest(@in_steps(shape)).map(counts => @frame(counts))
+  proof strides_keep_order(self, shape)
+  @largest(@in_strides(shape)).map(counts => @frame(counts))
 }
 
 // Offers `attempt` each frame that isn't exactly this shape, and returns its first result. The
@@ -153,7 +154,7 @@ pub fn Window.exact(self, shape: Ratio) -> Frame? {
 pub fn Window.first_by_nearness<T>(self, shape: Ratio, attempt: fn(Frame) -> T?) -> T? {
   var wider = @nearest(shape, :wider), narrower = @nearest(shape, :narrower)
 
-  // The invariants and steps here prove the claims of the solver's `Search.nearest_fit`.
+  // The invariants and proof steps here prove the claims of the solver's `Search.nearest_fit`.
   loop {
     invariant if wider is some(next) { @has(next) and shape.is_below(next.shape()) }
     invariant if narrower is some(next) { @has(next) and next.shape().is_below(shape) }
@@ -279,10 +280,10 @@ fn Window.next_wider(self, shape: Ratio) -> Frame? {
     }
   }
 
-  proof steps_keep_order(self, shape)
-  counts = try @next_counts(@in_steps(shape))
+  proof strides_keep_order(self, shape)
+  counts = try @next_counts(@in_strides(shape))
   frame = @frame(counts)
-  proof steps_keep_order(self, frame.shape())
+  proof strides_keep_order(self, frame.shape())
   prove every other: Frame {
     if @has(other) and other.shape().has_value_of(frame.shape()) { other.fits_in(frame) }
   } by {
@@ -298,16 +299,16 @@ fn Window.next_wider(self, shape: Ratio) -> Frame? {
   frame
 }
 
-// The searches below count in steps, so that any whole numbers meet the demands. A frame's counts
-// are a Ratio of its steps across to its steps down.
-fn Window.in_steps(self, shape: Ratio) -> Ratio {
-  Ratio(shape.numerator * @heights.step, shape.denominator * @widths.step)
+// The searches below count in strides, so that any whole numbers meet the demands. A frame's counts
+// are a Ratio of its strides across to its strides down.
+fn Window.in_strides(self, shape: Ratio) -> Ratio {
+  Ratio(shape.numerator * @heights.stride, shape.denominator * @widths.stride)
 }
 
 fn Window.frame(self, counts: Ratio) -> Frame {
   claim @counts(result) == counts
 
-  Frame(counts.numerator * @widths.step, counts.denominator * @heights.step)
+  Frame(counts.numerator * @widths.stride, counts.denominator * @heights.stride)
 }
 
 // The frames of one shape are the multiples of its lowest terms.
@@ -375,5 +376,5 @@ spec fn Window.has_counts(self, counts: Ratio) -> Bool {
 }
 
 spec fn Window.counts(self, frame: Frame) -> Ratio {
-  Ratio(max(frame.width / @widths.step, 1), max(frame.height / @heights.step, 1))
+  Ratio(max(frame.width / @widths.stride, 1), max(frame.height / @heights.stride, 1))
 }

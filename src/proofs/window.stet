@@ -1,14 +1,14 @@
 // Lemmas for the searches in a window.
 part of window
 
-// Counting in steps doesn't change how a frame's shape compares with another.
-proof fn steps_keep_order(window: Window, shape: Ratio) {
+// Counting in strides doesn't change how a frame's shape compares with another.
+proof fn strides_keep_order(window: Window, shape: Ratio) {
   claim every frame: Frame {
     if window.has(frame) {
       window.has_counts(window.counts(frame))
         and frame.width * shape.denominator - frame.height * shape.numerator
-          == window.counts(frame).numerator * (shape.denominator * window.widths.step)
-            - window.counts(frame).denominator * (shape.numerator * window.heights.step)
+          == window.counts(frame).numerator * (shape.denominator * window.widths.stride)
+            - window.counts(frame).denominator * (shape.numerator * window.heights.stride)
     }
   }
 }
