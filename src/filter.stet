@@ -5,9 +5,9 @@ import ./geometry { Area, Frame, Offset, PixelShape }
 // An encoder applies these parts in order.
 pub data Filter { crop: Crop?, scale: Frame?, pad: Padding?, pixel: PixelShape }
 
-// The part of the source that's kept. Unless it's marked exact, an encoder rounds its sides down to
-// whole steps.
-pub data Crop { kept: Area, is_exact: Bool }
+// The part of the source that's kept. If its width or its height isn't whole steps, an encoder
+// would round it down, so it's written with `:exact=1`.
+pub data Crop { kept: Area, has_partial_step: Bool }
 
 // A frame, and the picture's place in it.
 pub data Padding { frame: Frame, left: Offset, top: Offset }
@@ -15,8 +15,10 @@ pub data Padding { frame: Frame, left: Offset, top: Offset }
 pub fn Filter.of(fit: Fit) -> Filter {
   claim result.makes(fit)
 
-  // A crop is marked exact just if an encoder would otherwise round it.
-  claim if result.crop is some(crop) { crop.is_exact != fit.source.chroma.divides(crop.kept.size) }
+  // A crop is marked just if an encoder would otherwise round it.
+  claim if result.crop is some(crop) {
+    crop.has_partial_step != fit.source.chroma.divides(crop.kept.size)
+  }
 
   // No part is there that would do nothing.
   claim if result.crop is some(crop) { crop.kept.size != fit.source.frame }
@@ -24,11 +26,11 @@ pub fn Filter.of(fit: Fit) -> Filter {
   claim if result.pad is some(padding) { padding.frame != fit.picture.size }
 
   Fit { source, frame, pixel, kept, picture, .. } = fit
-  is_exact =
+  has_partial_step =
     kept.size.width % source.chroma.across != 0 or kept.size.height % source.chroma.down != 0
   padding = Padding { frame, left: picture.left, top: picture.top }
   Filter {
-    crop: if kept.size == source.frame { none } else { Crop { kept, is_exact } },
+    crop: if kept.size == source.frame { none } else { Crop { kept, has_partial_step } },
     scale: if picture.size == kept.size { none } else { picture.size },
     pad: if frame == picture.size { none } else { padding },
     pixel,
@@ -52,8 +54,8 @@ const default_max_term = 100
 pub Filter is Shown {
   fn text(self) -> Text {
     var text = ""
-    if @crop is some(Crop { kept: Area { left, top, size }, is_exact }) {
-      mark = if is_exact { ":exact=1" } else { "" }
+    if @crop is some(Crop { kept: Area { left, top, size }, has_partial_step }) {
+      mark = if has_partial_step { ":exact=1" } else { "" }
       text.add("crop={size.width}:{size.height}:{left}:{top}{mark},")
     }
 

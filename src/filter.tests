@@ -24,7 +24,7 @@ fn cropped(whole: Frame, chroma: Chroma, frame: Frame) -> Text {
   written(Fit.cropped(source, frame, source.pixel))
 }
 
-test "a crop is marked exact just if a side that it keeps isn't whole steps" {
+test "a crop has :exact=1 just if a side that it keeps isn't whole steps" {
   (chroma, odd_width_mark, odd_height_mark) = each(
     (Chroma.yuv420, ":exact=1", ":exact=1"),
     (Chroma.yuv422, ":exact=1", ""),

@@ -62,15 +62,15 @@ fn check_filter(text: Str, source: Source, answer: Answer) {
   expect names == ["crop", "scale", "pad", "setsar"].filter(name => names.has(name))
 
   for part in parts[..parts.size - 1] {
-    is_exact = part.ends_with(":exact=1")
+    is_marked = part.ends_with(":exact=1")
     (name, some(values)) = part.trim_suffix(":exact=1").cut('=') else panic("expected NAME=VALUES")
-    expect name == "crop" or not is_exact
+    expect name == "crop" or not is_marked
     match (name, values.split(':').map(value => number(value))) {
       ("crop", [width, height, left, top]) => {
         kept = Area { left, top, size: Frame(width, height) }
         expect frame.holds(kept) and kept.size != frame
         (across, down) = steps(source)
-        expect is_exact == (width % across != 0 or height % down != 0)
+        expect is_marked == (width % across != 0 or height % down != 0)
         frame = kept.size
         picture.size = frame
       }

@@ -3,6 +3,7 @@ import ./chroma { Chroma, Step }
 import ./geometry { Area, Frame, Offset, PixelShape }
 import ./ratio { Ratio }
 
+// An edge of the picture.
 pub type Side = top | bottom | left | right
 
 // `chroma` is how the film is cut and encoded. Its own sides needn't be whole steps.

@@ -221,11 +221,12 @@ spec fn shorter(frame: Frame, shape: Ratio) -> Int {
   min(frame.width * shape.denominator, frame.height * shape.numerator)
 }
 
-type Side = wider | narrower
+// Which way a frame's shape differs from another shape.
+type Direction = wider | narrower
 
-// The order in which the frames on one side are tried.
-spec fn comes_before(frame: Frame, other: Frame, side: Side) -> Bool {
-  lies_beyond(other.shape(), frame.shape(), side)
+// The order in which the frames in one direction are tried.
+spec fn comes_before(frame: Frame, other: Frame, direction: Direction) -> Bool {
+  lies_beyond(other.shape(), frame.shape(), direction)
     or (other.shape().has_value_of(frame.shape()) and other.width < frame.width)
 }
 
@@ -236,37 +237,37 @@ spec fn Window.is_largest_of_shape(self, frame: Frame) -> Bool {
 }
 
 // Returns the next smaller frame of the same shape, or else the next shape out.
-fn Window.after(self, frame: Frame, side: Side) -> Frame? {
-  claim if result is some(next) { @has(next) and comes_before(frame, next, side) }
+fn Window.after(self, frame: Frame, direction: Direction) -> Frame? {
+  claim if result is some(next) { @has(next) and comes_before(frame, next, direction) }
   claim every other: Frame {
-    if @has(other) and other != frame and not comes_before(other, frame, side) {
-      result is some(next) and not comes_before(other, next, side)
+    if @has(other) and other != frame and not comes_before(other, frame, direction) {
+      result is some(next) and not comes_before(other, next, direction)
     }
   }
 
-  @no_wider_than(frame.width - 1).exact(frame.shape()) else @nearest(frame.shape(), side)
+  @no_wider_than(frame.width - 1).exact(frame.shape()) else @nearest(frame.shape(), direction)
 }
 
-// Returns the frame whose shape is nearest to this one, and strictly on that side of it. Of several
-// with the same shape, it's the largest.
-fn Window.nearest(self, shape: Ratio, side: Side) -> Frame? {
-  claim if result is some(frame) { @has(frame) and lies_beyond(frame.shape(), shape, side) }
+// Returns the frame whose shape is nearest to this one, and strictly in that direction from it. Of
+// several with the same shape, it's the largest.
+fn Window.nearest(self, shape: Ratio, direction: Direction) -> Frame? {
+  claim if result is some(frame) { @has(frame) and lies_beyond(frame.shape(), shape, direction) }
   claim if result is some(frame) { @is_largest_of_shape(frame) }
   claim every other: Frame {
-    if @has(other) and lies_beyond(other.shape(), shape, side) {
-      result is some(frame) and not lies_beyond(frame.shape(), other.shape(), side)
+    if @has(other) and lies_beyond(other.shape(), shape, direction) {
+      result is some(frame) and not lies_beyond(frame.shape(), other.shape(), direction)
     }
   }
 
   prove every other: Frame { @has(other) == @transposed().has(other.transposed()) }
-  match side {
+  match direction {
     :wider => @next_wider(shape)
     :narrower => @transposed().next_wider(shape.inverse()).map(frame => frame.transposed())
   }
 }
 
-spec fn lies_beyond(shape: Ratio, other: Ratio, side: Side) -> Bool {
-  if side is :wider { other.is_below(shape) } else { shape.is_below(other) }
+spec fn lies_beyond(shape: Ratio, other: Ratio, direction: Direction) -> Bool {
+  if direction is :wider { other.is_below(shape) } else { shape.is_below(other) }
 }
 
 fn Window.transposed(self) -> Window { Window { widths: @heights, heights: @widths } }

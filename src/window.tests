@@ -29,7 +29,7 @@ test "if one side has to go past the slack, the other may follow it" {
   expect window(wide, Frame(160, 90), stride: 16, slack: 5).nearest(wide, :wider) == Frame(144, 80)
 }
 
-test "finds the nearest shape on each side" {
+test "finds the nearest shape in each direction" {
   near = window(wide, full_hd, stride: 16, slack: 5)
   expect near.nearest(wide, :wider) == Frame(1856, 1040)
   expect near.nearest(wide, :narrower) == Frame(1904, 1072)
@@ -44,11 +44,11 @@ test "the nearest frame is the one that trying them all finds" (
   target: (Short, Short),
   stride: Stride,
   slack: Percent,
-  side: Side,
+  direction: Direction,
 ) {
   wanted = Ratio(shape.0, shape.1)
   near = window(wanted, Frame(target.0, target.1), stride, slack)
-  sign = if side is :wider { 1 } else { -1 }
+  sign = if direction is :wider { 1 } else { -1 }
   var best: Frame? = none
   for rows in near.heights.first..=near.heights.last {
     for columns in near.widths.first..=near.widths.last {
@@ -58,7 +58,7 @@ test "the nearest frame is the one that trying them all finds" (
     }
   }
 
-  expect near.nearest(wanted, side) == best
+  expect near.nearest(wanted, direction) == best
 }
 
 test "every inexact frame is offered once, and in order" (

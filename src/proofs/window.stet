@@ -22,7 +22,7 @@ proof fn slack_is_covered(ideal: Ratio, scale: Ratio, slack: Percent) {
   }
 }
 
-// Whether the frame is still to be tried, given the next on each side.
+// Whether the frame is still to be tried, given the next in each direction.
 spec fn is_ahead(frame: Frame, shape: Ratio, wider: Frame?, narrower: Frame?) -> Bool {
   (shape.is_below(frame.shape()) and wider is some(wide) and not comes_before(frame, wide, :wider))
     or (frame.shape().is_below(shape)
@@ -42,7 +42,7 @@ proof fn next_is_nearest(other: Frame, next: Frame, shape: Ratio, wider: Frame?,
 
   claim not is_nearer(other, next, shape)
 
-  // It's no nearer than the first frame on its own side, which is no nearer than the next.
+  // It's no nearer than the first frame in its own direction, which is no nearer than the next.
   if shape.is_below(other.shape()) and wider is some(wide) {
     later_is_no_nearer(other, wide, shape, :wider)
     no_nearer_is_transitive(other, wide, next, shape)
@@ -59,13 +59,13 @@ pub proof fn exact_is_nearest(frame: Frame, shape: Ratio) {
   }
 }
 
-proof fn later_is_no_nearer(later: Frame, frame: Frame, shape: Ratio, side: Side) {
-  require lies_beyond(frame.shape(), shape, side), lies_beyond(later.shape(), shape, side)
-  require not comes_before(later, frame, side)
+proof fn later_is_no_nearer(later: Frame, frame: Frame, shape: Ratio, direction: Direction) {
+  require lies_beyond(frame.shape(), shape, direction), lies_beyond(later.shape(), shape, direction)
+  require not comes_before(later, frame, direction)
   claim not is_nearer(later, frame, shape)
 
   spec wider_by = later.width * frame.height - frame.width * later.height
-  spec beyond = if side is :wider { wider_by } else { -wider_by }
+  spec beyond = if direction is :wider { wider_by } else { -wider_by }
   prove longer(later, shape) * shorter(frame, shape) - longer(frame, shape) * shorter(later, shape)
     == beyond * (shape.numerator * shape.denominator)
 
