@@ -5,114 +5,17 @@ import ./fit { Fit, is_usual, skew }
 import ./geometry { Area, Frame, PixelShape }
 import ./ladder { Offer, Rung }
 import ./ratio { Ratio }
+import ./section { Section, sections_of }
 import ./source { Source }
 
 pub fn render(source: Source, rungs: [Rung], shows_filters: Bool) -> Text {
-  groups = grouped(rungs)
+  sections = sections_of(rungs)
   var titles: List<Text> = ["target", "size", "pixel", "compromise", "distortion", "devices"]
   if shows_filters { titles.push("filter") }
-  sizes = "{heading(source)}\n\n{unicode.format_table([titles] + rows(groups, shows_filters), [])}"
-  footnotes = notes(groups).join("")
+  lines = unicode.format_table([titles] + rows(sections, shows_filters), [])
+  sizes = "{heading(source)}\n\n{lines}"
+  footnotes = notes(sections).join("")
   if footnotes.is_empty() { sizes } else { "{sizes}\n{footnotes}" }
-}
-
-fn rows(groups: [Group], shows_filters: Bool) -> List<List<Text>> {
-  // Every size has a row, and so does every group of targets that has no size.
-  claim every group in groups {
-    every offer in group.rung.offers {
-      any cells in result {
-        is_true_row(cells, offer, shows_filters) and cells[0] == group.label()
-      }
-    }
-  }
-
-  claim every group in groups {
-    if group.rung.offers.is_empty() { result.has([group.label(), "none"]) }
-  }
-
-  // There are no other rows.
-  claim every cells in result {
-    any group in groups { group.has_row(cells, shows_filters) }
-  }
-
-  groups.flat_map(group => group.rows(shows_filters))
-}
-
-spec fn Group.has_row(self, cells: [Text], shows_filters: Bool) -> Bool {
-  if @rung.offers.is_empty() { return cells == [@label(), "none"] }
-  any offer in @rung.offers {
-    is_true_row(cells, offer, shows_filters) and cells[0] == @label()
-  }
-}
-
-fn notes(groups: [Group]) -> List<Text> {
-  groups.flat_map(group => group.rung.unserved.map(entry => {
-    "{group.label()} doesn't serve {entry.device.name}: {entry.refusal.reason}\n"
-  }))
-}
-
-type Group { targets: List<Text>, rung: read Rung }
-
-fn Group.label(self) -> Text { @targets.join(",") }
-
-fn Group.rows(self, shows_filters: Bool) -> List<List<Text>> {
-  label = @label()
-  if @rung.offers.is_empty() { return [[label, "none"]] }
-  @rung.offers.map(offer => row(label, offer, shows_filters))
-}
-
-// Targets with the same outcome share their rows, as those that are above the source often do.
-fn grouped(rungs: [Rung]) -> List<Group> {
-  claim every rung in rungs {
-    any group in result { group.stands_for(rung) }
-  }
-
-  claim every group in result {
-    every name in group.targets {
-      any rung in rungs { rung.target.name == name and group.stands_for(rung) }
-    }
-  }
-
-  claim every group in result { rungs.has(group.rung) }
-  claim every later, group in result {
-    every earlier in 0..later { not is_same_outcome(result[earlier].rung, group.rung) }
-  }
-
-  var groups = List<Group>()
-  for rung in rungs {
-    if groups.find_where(group => has_same_outcome(group.rung, rung)) is some(index) {
-      groups[index].targets.push_unique(rung.target.name)
-    } else {
-      groups.push(Group { targets: [rung.target.name], rung })
-    }
-  }
-
-  groups
-}
-
-spec fn Group.stands_for(self, rung: Rung) -> Bool {
-  @targets.has(rung.target.name) and is_same_outcome(@rung, rung)
-}
-
-// They have the same rows, in any order, and leave the same devices unserved for the same reasons.
-spec fn is_same_outcome(a: Rung, b: Rung) -> Bool {
-  a.offers.size == b.offers.size
-    and (every offer in a.offers { b.offers.has(offer) })
-    and (every offer in b.offers { a.offers.has(offer) })
-    and a.unserved == b.unserved
-}
-
-fn has_same_outcome(a: Rung, b: Rung) -> Bool {
-  claim result == is_same_outcome(a, b)
-
-  has_same_offers(a.offers, b.offers) and a.unserved == b.unserved
-}
-
-// Sizes of equal area may come in a different order at each target. The first two tests are for
-// speed, and settle most pairs.
-fn has_same_offers(a: [Offer], b: [Offer]) -> Bool {
-  if a.size != b.size { return false }
-  a == b or (a.all(offer => b.has(offer)) and b.all(offer => a.has(offer)))
 }
 
 fn heading(source: Source) -> Text {
@@ -120,64 +23,38 @@ fn heading(source: Source) -> Text {
   "Source: {source.frame} with {source.pixel} pixels, displayed as {shape}"
 }
 
-// These say what the cells mean, from a size's measurements and not from what the Fit calls it.
-spec fn is_true_row(cells: [Text], offer: Offer, shows_filters: Bool) -> Bool {
-  fit = offer.fit
-  cells.size == (if shows_filters { 7 } else { 6 })
-    and cells[1] == "{fit.frame.width}x{fit.frame.height}"
-    and cells[2] == "{fit.pixel.numerator}:{fit.pixel.denominator}"
-    and is_true_compromise(cells[3], fit)
-    and (cells[4] == "none") == is_undistorted(fit)
-    and cells[5] == offer.devices.map(device => device.name).join(",")
-    and (if shows_filters { cells[6] == Filter.of(fit).text() })
+fn notes(sections: [Section]) -> List<Text> {
+  sections.flat_map(section => section.rung.unserved.map(entry => {
+    "{section.label()} doesn't serve {entry.device.name}: {entry.refusal.reason}\n"
+  }))
 }
 
-spec fn is_undistorted(fit: Fit) -> Bool {
-  skew(fit.kept.size, fit.source.pixel, fit.picture.size, fit.pixel) == 0
-}
-
-spec fn is_true_compromise(cell: Str, fit: Fit) -> Bool {
-  is_cropped = fit.kept.size != fit.source.frame
-  has_bars = fit.picture.size != fit.frame
-  has_new_pixel = not is_usual(fit.pixel, fit.source)
-  is_unaltered = not (is_cropped or has_bars or has_new_pixel)
-  (cell == "exact") == (is_unaltered and is_undistorted(fit))
-    and (cell == "rounding") == (is_unaltered and not is_undistorted(fit))
-    and (if is_cropped { gives_margins(cell, "crop", fit.source.frame, fit.kept) })
-    and (if has_bars { gives_margins(cell, "pad", fit.frame, fit.picture) })
-    and (if has_new_pixel {
-      own = fit.source.pixel
-      usual = if is_nearer_than_square(own, fit.pixel) { own } else { Ratio(1, 1) }
-      compares(cell, fit.pixel, usual)
-    })
-}
-
-// The cell gives the margins on one pair of sides, and the other pair has none.
-spec fn gives_margins(cell: Str, verb: Str, frame: Frame, area: Area) -> Bool {
-  right = frame.width - area.size.width - area.left
-  bottom = frame.height - area.size.height - area.top
-  if area.top == 0 and bottom == 0 {
-    "{verb} {area.left} left, {right} right (".is_prefix_of(cell)
-  } else {
-    area.left == 0 and right == 0 and "{verb} {area.top} top, {bottom} bottom (".is_prefix_of(cell)
-  }
-}
-
-// Whether the pixel is a smaller percentage from `own` than from 1:1, before any rounding.
-spec fn is_nearer_than_square(own: Ratio, pixel: Ratio) -> Bool {
-  (a, b) = (pixel.numerator * own.denominator, own.numerator * pixel.denominator)
-  (c, d) = (pixel.numerator, pixel.denominator)
-  (a - b).abs() * max(c, d) < (c - d).abs() * max(a, b)
-}
-
-spec fn compares(cell: Str, pixel: Ratio, usual: Ratio) -> Bool {
-  way = if pixel.numerator * usual.denominator > usual.numerator * pixel.denominator {
-    "wider"
-  } else {
-    "narrower"
+fn rows(sections: [Section], shows_filters: Bool) -> List<List<Text>> {
+  // Every size has a row, and so does every section that has no size.
+  claim every section in sections {
+    every offer in section.rung.offers {
+      any cells in result {
+        is_true_row(cells, offer, shows_filters) and cells[0] == section.label()
+      }
+    }
   }
 
-  "pixels {way} than {usual.numerator}:{usual.denominator} (".is_prefix_of(cell)
+  claim every section in sections {
+    if section.rung.offers.is_empty() { result.has([section.label(), "none"]) }
+  }
+
+  // There are no other rows.
+  claim every cells in result {
+    any section in sections { is_row_of(cells, section, shows_filters) }
+  }
+
+  sections.flat_map(section => section_rows(section, shows_filters))
+}
+
+fn section_rows(section: Section, shows_filters: Bool) -> List<List<Text>> {
+  label = section.label()
+  if section.rung.offers.is_empty() { return [[label, "none"]] }
+  section.rung.offers.map(offer => row(label, offer, shows_filters))
 }
 
 fn row(label: Str, offer: Offer, shows_filters: Bool) -> List<Text> {
@@ -260,3 +137,72 @@ fn shortfall(a: Ratio, b: Ratio) -> Int {
 
 expect percent_apart(Ratio(4, 3), Ratio(16, 9)) == "25.000%"
 expect percent_apart(Ratio(1, 1), Ratio(999_999_999, 1_000_000_000)) == "0.001%"
+
+// The rest of this file says what the cells mean, for the claims above. It goes by a size's
+// measurements, and not by what the Fit calls it.
+
+spec fn is_row_of(cells: [Text], section: Section, shows_filters: Bool) -> Bool {
+  if section.rung.offers.is_empty() { return cells == [section.label(), "none"] }
+  any offer in section.rung.offers {
+    is_true_row(cells, offer, shows_filters) and cells[0] == section.label()
+  }
+}
+
+spec fn is_true_row(cells: [Text], offer: Offer, shows_filters: Bool) -> Bool {
+  fit = offer.fit
+  cells.size == (if shows_filters { 7 } else { 6 })
+    and cells[1] == "{fit.frame.width}x{fit.frame.height}"
+    and cells[2] == "{fit.pixel.numerator}:{fit.pixel.denominator}"
+    and is_true_compromise(cells[3], fit)
+    and (cells[4] == "none") == is_undistorted(fit)
+    and cells[5] == offer.devices.map(device => device.name).join(",")
+    and (if shows_filters { cells[6] == Filter.of(fit).text() })
+}
+
+spec fn is_undistorted(fit: Fit) -> Bool {
+  skew(fit.kept.size, fit.source.pixel, fit.picture.size, fit.pixel) == 0
+}
+
+spec fn is_true_compromise(cell: Str, fit: Fit) -> Bool {
+  is_cropped = fit.kept.size != fit.source.frame
+  has_bars = fit.picture.size != fit.frame
+  has_new_pixel = not is_usual(fit.pixel, fit.source)
+  is_unaltered = not (is_cropped or has_bars or has_new_pixel)
+  (cell == "exact") == (is_unaltered and is_undistorted(fit))
+    and (cell == "rounding") == (is_unaltered and not is_undistorted(fit))
+    and (if is_cropped { gives_margins(cell, "crop", fit.source.frame, fit.kept) })
+    and (if has_bars { gives_margins(cell, "pad", fit.frame, fit.picture) })
+    and (if has_new_pixel {
+      own = fit.source.pixel
+      usual = if is_nearer_than_square(own, fit.pixel) { own } else { Ratio(1, 1) }
+      compares(cell, fit.pixel, usual)
+    })
+}
+
+// The cell gives the margins on one pair of sides, and the other pair has none.
+spec fn gives_margins(cell: Str, verb: Str, frame: Frame, area: Area) -> Bool {
+  right = frame.width - area.size.width - area.left
+  bottom = frame.height - area.size.height - area.top
+  if area.top == 0 and bottom == 0 {
+    "{verb} {area.left} left, {right} right (".is_prefix_of(cell)
+  } else {
+    area.left == 0 and right == 0 and "{verb} {area.top} top, {bottom} bottom (".is_prefix_of(cell)
+  }
+}
+
+// Whether the pixel is a smaller percentage from `own` than from 1:1, before any rounding.
+spec fn is_nearer_than_square(own: Ratio, pixel: Ratio) -> Bool {
+  (a, b) = (pixel.numerator * own.denominator, own.numerator * pixel.denominator)
+  (c, d) = (pixel.numerator, pixel.denominator)
+  (a - b).abs() * max(c, d) < (c - d).abs() * max(a, b)
+}
+
+spec fn compares(cell: Str, pixel: Ratio, usual: Ratio) -> Bool {
+  way = if pixel.numerator * usual.denominator > usual.numerator * pixel.denominator {
+    "wider"
+  } else {
+    "narrower"
+  }
+
+  "pixels {way} than {usual.numerator}:{usual.denominator} (".is_prefix_of(cell)
+}
