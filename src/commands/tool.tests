@@ -1,4 +1,4 @@
-// Runs the real main on a simulated machine. The tests in this folder use it, one file to a topic.
+// Runs the real main on a simulated machine. This folder has a file of commands for each topic.
 import server/scenarios { CommandResult, run_command }
 import ../main
 
