@@ -7,6 +7,7 @@ import ./geometry { Area, Frame }
 import ./ratio { Ratio }
 import ./solver { Refusal }
 import ./source { Side, Source }
+import ./steps { step_across, step_down, with_step }
 
 pub data Answer { frame: Frame, pixel: Ratio, kept: Area, picture: Area, compromise: Compromise }
 
@@ -41,18 +42,9 @@ fn Model.new(case: Case, pixel: Ratio) -> Model {
   Model { case, pixel, columns, rows }
 }
 
-// These are from the requirements, and not from the program's own table.
-fn Model.step_across(self) -> Int {
-  if @case.source.chroma is :yuv444 { 1 } else { 2 }
-}
+fn Model.step_across(self) -> Int { step_across(@case.source.chroma) }
 
-fn Model.step_down(self) -> Int {
-  if @case.source.chroma is :yuv420 { 2 } else { 1 }
-}
-
-fn with_step(mod: Int, step: Int) -> Int {
-  if mod % step == 0 { mod } else { mod * step }
-}
+fn Model.step_down(self) -> Int { step_down(@case.source.chroma) }
 
 fn Model.ideal_height(self) -> Pair {
   width = min(@case.target.width, @case.source.frame.width)

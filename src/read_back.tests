@@ -6,6 +6,7 @@ import ./ladder_model { can_play }
 import ./model { Answer }
 import ./ratio { Ratio }
 import ./source { Source }
+import ./steps { step_across, step_down }
 
 fn number(text: Str?) -> Int { text?.to_int() else panic("expected a number") }
 
@@ -49,11 +50,6 @@ fn read_answer(cells: [Str], source: Source) -> Answer {
   Answer { frame, pixel: read_ratio(cells[2]), kept, picture, compromise }
 }
 
-// These are from the requirements, and not from the program's own table.
-fn steps(source: Source) -> (Int, Int) {
-  (if source.chroma is :yuv444 { 1 } else { 2 }, if source.chroma is :yuv420 { 2 } else { 1 })
-}
-
 // Applies the filter to the source as an encoder would, and checks that it gives the row's answer.
 fn check_filter(text: Str, source: Source, answer: Answer) {
   var kept = Area { size: source.frame }, picture = copy kept, frame = source.frame
@@ -69,7 +65,7 @@ fn check_filter(text: Str, source: Source, answer: Answer) {
       ("crop", [width, height, left, top]) => {
         kept = Area { left, top, size: Frame(width, height) }
         expect frame.holds(kept) and kept.size != frame
-        (across, down) = steps(source)
+        (across, down) = (step_across(source.chroma), step_down(source.chroma))
         expect is_marked == (width % across != 0 or height % down != 0)
         frame = kept.size
         picture.size = frame
@@ -128,7 +124,7 @@ fn check_row(cells: [Str], request: Request, shows_filters: Bool) {
   filmed = i128(kept.size.width) * source.pixel.numerator * picture.size.height * pixel.denominator
   expect if shown == filmed { cells[4] == "none" } else { is_shortfall(cells[4], shown, filmed) }
 
-  (across, down) = steps(source)
+  (across, down) = (step_across(source.chroma), step_down(source.chroma))
   expect frame.width % across == 0 and frame.height % down == 0
   for (whole, part) in [(source.frame, kept), (frame, picture)] {
     expect part.left % across == 0 and (whole.width - part.right()) % across == 0

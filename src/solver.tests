@@ -1,6 +1,7 @@
 import ./cases { Case }
 import ./chroma { Chroma }
 import ./geometry { Area }
+import ./steps { step_across, step_down, with_step }
 
 const hd = Source(Frame(1920, 1080))
 const dvd = Source(Frame(720, 480), Ratio(32, 27))
@@ -136,10 +137,6 @@ test "a device has no size if its mod and the step have no multiple in range" {
   ) fails :no_frame
 }
 
-fn least_side(mod: Int, step: Int) -> Int {
-  if mod % step == 0 { mod } else { mod * step }
-}
-
 test "with padding, any source of any size gets a frame that the device accepts" (
   source: Source,
   target: Frame,
@@ -151,8 +148,8 @@ test "with padding, any source of any size gets a frame that the device accepts"
   fit = best_fit(source, target, roomy, policy) catch _ {
     // The only excuse is a picture that's smaller than any frame.
     ideal = target.overlap(source.frame).inscribe(source.stored_shape(geometry.square))
-    expect ideal.width.floor() < least_side(roomy.width_mod, source.chroma.across)
-      or ideal.height.floor() < least_side(roomy.height_mod, source.chroma.down)
+    expect ideal.width.floor() < with_step(roomy.width_mod, step_across(source.chroma))
+      or ideal.height.floor() < with_step(roomy.height_mod, step_down(source.chroma))
     return
   }
 
