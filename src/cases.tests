@@ -3,6 +3,7 @@
 import random { Rng }
 import ./chroma { Chroma }
 import ./device { Demands, Device }
+import ./fit { Compromise }
 import ./geometry { Area, Frame }
 import ./ladder { Request, Target }
 import ./ratio { Ratio }
@@ -76,7 +77,7 @@ pub fn film(seed: u64, chroma: Chroma) -> Case {
   unlimited = geometry.largest_frame
   Case {
     source: Source { frame, pixel, protected, chroma },
-    target: pick(edit rng, [box, Frame(unlimited.width, box.height)]),
+    target: pick(edit rng, [box, Frame.of_any_width(box.height)]),
     demands: Demands {
       width_mod: mod,
       height_mod: pick(edit rng, [mod, mod, 2, 8, 18]),
@@ -103,14 +104,7 @@ pub fn request(
   var rng = random.new(seed)
   Case { source, policy, .. } = case(seed, chroma)
   targets = List.filled_by(1 + rng.below(3), _ => {
-    frame = case(u64(rng.below(1 << 32)), chroma).target
-    name = if frame.width == geometry.max_pixels {
-      "{frame.height}p"
-    } else {
-      "{frame.width}x{frame.height}"
-    }
-
-    Target { name, frame }
+    named_target(case(u64(rng.below(1 << 32)), chroma).target)
   })
 
   devices = List.filled_by(1 + rng.below(5), index => {
@@ -126,8 +120,7 @@ pub fn crowded(seed: u64, chroma: Chroma, shares_sizes: Bool) -> Request {
   var rng = random.new(~seed)
   Case { source, policy, .. } = small(seed, chroma)
   targets = List.filled_by(6, _ => {
-    frame = Frame(pick(edit rng, [16, 24, 32, 40, geometry.max_pixels]), 8 + rng.below(32))
-    Target { name: "{frame}", frame }
+    named_target(Frame(pick(edit rng, [16, 24, 32, 40, geometry.max_pixels]), 8 + rng.below(32)))
   })
 
   devices = List.filled_by(8, index => {
@@ -142,6 +135,22 @@ pub fn crowded(seed: u64, chroma: Chroma, shares_sizes: Bool) -> Request {
   })
 
   Request { source, targets, devices, policy, shares_sizes }
+}
+
+// Names the target as an engineer would write it.
+fn named_target(frame: Frame) -> Target {
+  name = if frame.has_any_width() { "{frame.height}p" } else { "{frame.width}x{frame.height}" }
+  Target { name, frame }
+}
+
+// Counts the kind of compromise that's met least often, to show that the cases reach them all.
+pub fn rarest_count(compromises: [Compromise]) -> Int {
+  var fewest = compromises.count(compromise => compromise is :new_pixel)
+  for kind in [Compromise.exact, :rounding, :crop, :padding] {
+    fewest = min(fewest, compromises.count(compromise => compromise == kind))
+  }
+
+  fewest
 }
 
 fn pick<T: Copy>(edit rng: Rng, choices: [T]) -> T { choices[rng.below(choices.size)] }

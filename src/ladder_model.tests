@@ -1,24 +1,15 @@
 // Compares whole ladders, shared or not, with ones that are built from the slow model's sizes.
+import ./answer { Answer, can_play }
 import ./cases { Case }
 import ./chroma { Chroma }
 import ./device { Demands, Device }
 import ./fit { Compromise }
 import ./geometry { Frame, Pixels }
 import ./ladder { Request, Target, Unserved }
-import ./model { Answer, Outcome }
+import ./model { Outcome }
 
 data Row { answer: Answer, devices: List<Device> }
 data Listing { rows: List<Row>, unserved: List<Unserved> }
-
-pub fn can_play(device: Device, answer: Answer) -> Bool {
-  Answer { frame, pixel, .. } = answer
-  Demands { width_mod, height_mod, max_frame, max_pixel_term } = device.demands
-  frame.width % width_mod == 0
-    and frame.height % height_mod == 0
-    and frame.width <= max_frame.width
-    and frame.height <= max_frame.height
-    and max(pixel.numerator, pixel.denominator) <= max_pixel_term
-}
 
 fn first_common_multiple(mods: [Pixels]) -> Pixels? {
   var n: Int = mods[0]
@@ -105,19 +96,19 @@ test "small ladders agree with the model" {
   (chroma, shares_sizes) = (each(Chroma.all), each(false, true))
   requests =
     List.filled_by(1000, seed => cases.request(u64(seed), cases.small, chroma, shares_sizes))
-  expect model.rarest_count(requests.flat_map(compare)) > 10
+  expect cases.rarest_count(requests.flat_map(compare)) > 10
 }
 
 test "ladders for real films agree with the model" {
   set_time_limit(120s)
   (chroma, shares_sizes) = (each(Chroma.all), each(false, true))
   requests = List.filled_by(200, seed => cases.request(u64(seed), cases.film, chroma, shares_sizes))
-  expect model.rarest_count(requests.flat_map(compare)) > 10
+  expect cases.rarest_count(requests.flat_map(compare)) > 10
 }
 
 test "shared ladders for many coarse devices agree with the model" {
   set_time_limit(120s)
   chroma = each(Chroma.all)
   requests = List.filled_by(2000, seed => cases.crowded(u64(seed), chroma, shares_sizes: true))
-  expect model.rarest_count(requests.flat_map(compare)) > 10
+  expect cases.rarest_count(requests.flat_map(compare)) > 10
 }

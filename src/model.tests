@@ -1,25 +1,14 @@
 // Compares the solver with a slow model that tries every frame, crop and pixel shape. The model
 // uses no common divisors or continued fractions, and none of the solver's functions.
-import ./cases { Case }
+import ./answer { Answer }
+import ./cases { Case, rarest_count }
 import ./chroma { Chroma }
-import ./fit { Compromise, Fit }
+import ./fit { Compromise }
 import ./geometry { Area, Frame }
 import ./ratio { Ratio }
 import ./solver { Refusal }
 import ./source { Side, Source }
 import ./steps { step_across, step_down, with_step }
-
-pub data Answer { frame: Frame, pixel: Ratio, kept: Area, picture: Area, compromise: Compromise }
-
-pub fn Answer.of(fit: Fit) -> Answer {
-  Answer {
-    frame: fit.frame,
-    pixel: fit.pixel,
-    kept: fit.kept,
-    picture: fit.picture,
-    compromise: fit.compromise,
-  }
-}
 
 pub type Outcome = found(Answer) | refused(Refusal)
 
@@ -327,16 +316,6 @@ fn compare(all: [Case]) -> List<Compromise> {
   }
 
   compromises
-}
-
-// Counts the kind of compromise that's met least often, to show that the cases reach them all.
-pub fn rarest_count(compromises: [Compromise]) -> Int {
-  var fewest = compromises.count(compromise => compromise is :new_pixel)
-  for kind in [Compromise.exact, :rounding, :crop, :padding] {
-    fewest = min(fewest, compromises.count(compromise => compromise == kind))
-  }
-
-  fewest
 }
 
 test "the solver agrees with trying everything" {

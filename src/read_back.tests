@@ -1,9 +1,8 @@
 // Reads a printed table as an engineer would, and checks what it says against the request.
+import ./answer { Answer, can_play }
 import ./fit { Compromise }
 import ./geometry { Area, Frame }
 import ./ladder { Request, Rung }
-import ./ladder_model { can_play }
-import ./model { Answer }
 import ./ratio { Ratio }
 import ./source { Source }
 import ./steps { step_across, step_down }

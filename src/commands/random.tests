@@ -5,7 +5,6 @@ import ../chroma { Chroma }
 import ../device { Device }
 import ../fit { Compromise }
 import ../ladder { Request }
-import ../model
 import ../read_back
 import ../solver { Policy }
 import ../source { Side, Source }
@@ -62,7 +61,7 @@ test "a printed table keeps the spec's rules, and reads back as its ladder" {
       printed += check_command(cases.request(u64(seed), cases.film, chroma, shares_sizes))
     }
 
-    expect model.rarest_count(printed) > 50
+    expect cases.rarest_count(printed) > 50
   })
 }
 
