@@ -30,9 +30,10 @@ const readme: Str = embed "../README.md"
 
 test "the example in README.md prints what it shows" {
   (_, some(rest)) = readme.cut_text("$ out/ladder ") else panic("README.md has an example")
-  (example, _) = rest.replace("\\\n", "").replace("\n    ", "\n").cut_text("\n## ")
-  (arguments, some(output)) = example.cut('\n') else panic("the example has its output")
-  expect_ladder(arguments, output)
+  block = rest.replace("\\\n", "").lines()
+  end = block[1..].find_where(line => not line.is_empty() and not line.starts_with("    "))
+    else panic("some text follows the example")
+  expect_ladder(block[0], block[1..=end].map(line => line.trim_prefix("    ")).join("\n"))
 }
 
 test "exits with 1 if a target has no size" {

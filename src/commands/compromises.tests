@@ -27,6 +27,25 @@ test "prints a crop that keeps clear of the protected area" {
     """)
 }
 
+test "crops are centered, and a device that can have an exact size gets one" {
+  arguments = "1998x1080 --protect 1960x1060 -t 1920x1080 -t 1280x720 -t 360p"
+    + " -d web:mod=2 -d tv:mod=16 -d phone:mod=16,max=1280x720"
+  expect_ladder(arguments, """
+    Source: 1998x1080 with 1:1 pixels, displayed as 37:20
+
+    target     size       pixel  compromise                     distortion  devices
+    1920x1080  1920x1040  1:1    crop 2 left, 2 right (0.201%)  0.008%      web,tv
+    1920x1080  1850x1000  1:1    exact                          none        web
+    1280x720   1258x680   1:1    exact                          none        web
+    1280x720   1248x672   1:1    crop 2 top, 2 bottom (0.371%)  0.015%      web,tv,phone
+    360p       666x360    1:1    exact                          none        web
+    360p       656x352    1:1    crop 4 top, 4 bottom (0.741%)  0.010%      web,tv,phone
+
+    1920x1080 doesn't serve phone: its limits allow no size near this target
+
+    """)
+}
+
 test "prints a new pixel shape for the devices that take one" {
   arguments = "1920x1080 -t 1080p -d box:mod=16,pixels=any -d tv:mod=16"
   expect_ladder(arguments, """
