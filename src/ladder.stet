@@ -45,6 +45,23 @@ pub proof fn sharing_loses_no_device(request: Request, target: Target, device: D
       and build_rung(Request { ..request, shares_sizes: true }, target) returns shared {
     if unshared.serves(device) { shared.serves(device) }
   }
+
+  spec sharing = Request { ..request, shares_sizes: true }
+  if build_rung(Request { ..request, shares_sizes: false }, target) returns unshared
+      and build_rung(sharing, target) returns shared {
+    prove every offer in unshared.offers { is_own_size(sharing, target, offer.fit) }
+    prove every offer in unshared.offers {
+      if offer.devices.has(device) {
+        request.devices.has(device) and meets_limits(offer.fit, device.demands)
+      }
+    }
+
+    prove every offer in unshared.offers {
+      if offer.devices.has(device) {
+        any other in shared.offers { other.devices.has(device) }
+      }
+    }
+  }
 }
 
 // The size fits in its target, and lists just the devices whose limits it meets: one or more.
@@ -111,8 +128,7 @@ type OwnSize { demands: Demands, fit: Fit }
 // Whether it's the size that one of the devices would get alone.
 spec fn is_own_size(request: Request, target: Target, fit: Fit) -> Bool {
   any device in request.devices {
-    solver.best_fit(request.source, target.frame, device.demands, request.policy) returns best
-      and best == fit
+    solver.best_fit_if_any(request.source, target.frame, device.demands, request.policy) == fit
   }
 }
 
@@ -147,6 +163,15 @@ fn build_rung(request: Request, target: Target) -> Rung {
 
   (own, refused) = own_sizes(request, target)
   fits = offered_sizes(request, target, own)
+  prove every device in request.devices {
+    if not request.shares_sizes
+        and solver.best_fit(
+          request.source, target.frame, device.demands, request.policy,
+        ) returns best {
+      fits.has(best)
+    }
+  }
+
   Rung {
     target,
     offers: list_devices(fits, request.devices),

@@ -74,10 +74,7 @@ fn join(edit groups: List<Group>, request: Request, target: Target, demands: Dem
 
   for at, edit group in groups {
     both = group.demands.combined(demands) else continue
-    fit = solver.best_fit(request.source, target.frame, both, request.policy) catch Refusal(_) {
-      continue
-    }
-
+    fit = solver.best_fit_if_any(request.source, target.frame, both, request.policy) else continue
     group = Group { demands: both, fit }
     prove group.includes(demands)
     prove every earlier: Demands {

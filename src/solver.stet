@@ -86,6 +86,12 @@ pub fn best_fit(source: Source, target: Frame, demands: Demands, policy: Policy)
   }
 }
 
+// For when the reason doesn't matter. A spec function can call this too, where a proof couldn't
+// suppose that `best_fit` returns.
+pub fn best_fit_if_any(source: Source, target: Frame, demands: Demands, policy: Policy) -> Fit? {
+  best_fit(source, target, demands, policy) catch Refusal(_) { return none }
+}
+
 // A target of any width can be narrowed to the width of a device that's tall enough for it.
 fn narrower_box(target: Frame, max_frame: Frame) -> Frame? {
   if not target.has_any_width() or max_frame.height < target.height { return none }
