@@ -46,6 +46,8 @@ pub proof fn sharing_loses_no_device(request: Request, target: Target, device: D
     if unshared.serves(device) { shared.serves(device) }
   }
 
+  // Each unshared size is some device's own, and sharing serves every device that plays one of
+  // those.
   spec sharing = Request { ..request, shares_sizes: true }
   if build_rung(Request { ..request, shares_sizes: false }, target) returns unshared
       and build_rung(sharing, target) returns shared {
@@ -163,6 +165,8 @@ fn build_rung(request: Request, target: Target) -> Rung {
 
   (own, refused) = own_sizes(request, target)
   fits = offered_sizes(request, target, own)
+
+  // Without this step, the proof of `follows_solver` takes a long search.
   prove every device in request.devices {
     if not request.shares_sizes
         and solver.best_fit(
@@ -211,10 +215,6 @@ fn own_sizes(request: Request, target: Target) -> (List<OwnSize>, List<Unserved>
   for at, device in request.devices {
     invariant every size in own {
       is_own_size(request, target, size.fit) and is_playable_size(request, target, size.fit)
-    }
-
-    invariant every entry in refused {
-      request.devices.has(entry.device) and is_refused(request, target, entry)
     }
 
     invariant every done in request.devices[..at] {

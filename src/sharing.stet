@@ -35,13 +35,8 @@ fn form_groups(request: Request, target: Target, own: [OwnSize]) -> List<Group> 
 
   var groups = List<Group>()
   for at, size in own {
-    invariant have_sizes_for(groups, request, target)
     invariant every done in own[..at] {
       any group in groups { group.includes(done.demands) }
-    }
-
-    invariant every group in groups {
-      any member in own { group.includes(member.demands) }
     }
 
     if not join(edit groups, request, target, size.demands) {
